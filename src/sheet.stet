@@ -1,0 +1,100 @@
+// Reads the rows of a comma-separated sheet, and writes answers into its text.
+import csv
+
+// The headings of the column to fill, and of the columns that the command is given.
+pub data Columns { target: Text, inputs: List<Text> }
+
+// A row's cells in the input columns, in the order that the command gets them.
+pub type Inputs = List<Text>
+
+pub data Row {
+  number: Size,  // as a spreadsheet shows it, so the header is row 1
+  inputs: Inputs,
+  cell: Text,                     // in the column to fill
+  has_extra_cells: Bool = false,  // A stray comma may have moved its cells to the wrong columns.
+}
+
+pub data Fill { row_number: Size, answer: Text }
+
+pub type Sheet { text: Str, target: Size, pub readonly rows: List<Row> }
+
+pub type Problem = not_utf8 | not_csv(csv.ParseError) | no_column(Text) | repeated_column(Text)
+
+pub Problem is Shown {
+  fn text(self) -> LogLine {
+    match self {
+      :not_utf8 => "the sheet isn't in UTF-8, so save it as \"CSV UTF-8\""
+      :not_csv(e) => "the sheet isn't valid CSV: {e}"
+      :no_column(name) => "the sheet has no column named {name}"
+      :repeated_column(name) => "the sheet has more than one column named {name}"
+    }
+  }
+}
+
+pub fn Sheet.parse(bytes: [u8], columns: Columns) -> Sheet {
+  text = bytes.utf8() else fail Problem.not_utf8
+  var reader = csv.reader(text, ',')
+  header: List<Text> = if next_row(edit reader) { reader.row } else { [] }
+  target = find_column(header, columns.target)
+  inputs = columns.inputs.map(name => find_column(header, name))
+
+  var rows = List<Row>()
+  while next_row(edit reader) {
+    cells = reader.row
+    rows.push(Row {
+      number: reader.row_number,
+      inputs: inputs.map(column => cell_at(cells, column)),
+      cell: cell_at(cells, target),
+      has_extra_cells: cells.size > header.size,
+    })
+  }
+
+  Sheet { text, target, rows }
+}
+
+fn next_row(edit reader: csv.Reader) -> Bool {
+  reader.next() catch e { fail Problem.not_csv(e) }
+}
+
+fn find_column(header: [Text], name: Str) -> Size {
+  claim if succeeds { result < header.size and header[result] == name }
+
+  if header.count(heading => heading == name) > 1 { fail Problem.repeated_column(name) }
+  header.find_where(heading => heading == name) else fail Problem.no_column(name)
+}
+
+// Some programs leave off the empty cells at the end of a row.
+fn cell_at(cells: [Text], column: Size) -> Text { cells.get(column) else "" }
+
+// Returns the sheet's text with these answers in it, and everything else as it was written.
+pub fn Sheet.text_with(self, fills: [Fill]) -> Text {
+  changes = fills.map(fill => csv.Change.set(fill.row_number, @target, fill.answer))
+  filled = csv.with_changes(@text, csv.Writer.for_programs(','), changes) catch _ {
+    panic("the sheet has been parsed, and the fills are for its rows")
+  }
+
+  if not @differs_only_by(fills, filled) { panic("filling the sheet changed something else") }
+  filled
+}
+
+// Reads the new text back, so that a slip in writing it can't reach a client's file.
+fn Sheet.differs_only_by(self, fills: [Fill], filled: Str) -> Bool {
+  answers = Map.of(fills, fill => (fill.row_number, fill.answer))
+  var before = csv.reader(@text, ','), after = csv.reader(filled, ',')
+  {
+    while before.next() {
+      var expected = copy before.row
+      if answers.get(before.row_number) is some(answer) {
+        expected.grow_to(@target + 1, "")
+        if expected[@target] != "" { return false }
+        expected[@target] = answer
+      }
+
+      if not after.next() or after.row != expected { return false }
+    }
+
+    not after.next()
+  } catch _ {
+    false
+  }
+}

@@ -1,0 +1,83 @@
+import csv
+
+const columns = Columns { target: "cost", inputs: ["kg", "zip"] }
+
+fn rows_of(text: Str) -> List<Row> { Sheet.parse(text, columns).rows }
+
+fn with_answer(text: Str, row_number: Size, answer: Str) -> Text {
+  Sheet.parse(text, columns).text_with([Fill { row_number, answer }])
+}
+
+test "columns are found by their headings, wherever they are" {
+  row = Row { number: 2, inputs: ["3", "02134"], cell: "x" }
+  expect rows_of("zip,kg,cost\n02134,3,x\n") == [row]
+  expect rows_of("\u{feff}cost,note,kg,note,zip\r\nx,,\"3\",,02134") == [row]
+}
+
+test "rows are numbered as in a spreadsheet" {
+  expect rows_of("zip,kg,cost\n\"a\nb\",1,\n\nc,2,\n").map(row => row.number) == [2, 4]
+}
+
+test "a short row ends in empty cells, and a long one is marked" {
+  expect rows_of("zip,kg,cost\na\nb,1,5,\n") == [
+    Row { number: 2, inputs: ["", "a"], cell: "" },
+    Row { number: 3, inputs: ["1", "b"], cell: "5", has_extra_cells: true },
+  ]
+  expect with_answer("zip,kg,note,cost\na,1\n", 2, "7") == "zip,kg,note,cost\na,1,,7\n"
+}
+
+test "a sheet that can't be read for sure is refused" {
+  expect rows_of("") fails Problem.no_column("cost")
+  expect rows_of("zip,Kg,cost\n") fails Problem.no_column("kg")
+  expect rows_of("zip,kg,cost,zip\n") fails Problem.repeated_column("zip")
+  expect rows_of("zip,kg,cost\n\"a,1,\n") fails Problem.not_csv(_)
+  expect Sheet.parse(concat(["zip,kg,cost\n", [0xe9]]), columns) fails Problem.not_utf8
+}
+
+test "filling a cell keeps the mark, the quotes and the line endings around it" {
+  start = "\u{feff}\"zip\",kg,cost\r\n\r\n\"a\r\nb\", 007 ,=A1\n\"c\",2,"
+  expect with_answer(start, 4, "7") == "{start}7"
+  expect with_answer("{start}\r\n\n", 4, "1,\"5\"") == "{start}\"1,\"\"5\"\"\"\r\n\n"
+}
+
+test "any answer reads back, beside any other cells" (zip: Text, note: Text, answer: Text) {
+  var writer = csv.Writer.for_programs(',')
+  writer.write_row(["cost", "zip", "kg", "note"])
+  writer.write_row(["", zip, "1", note])
+  expect csv.rows(with_answer(writer.take_text(), 2, answer), ',')[1] == [answer, zip, "1", note]
+}
+
+test "reading back notices every other change" {
+  sheet = Sheet.parse("zip,kg,cost\na,1,\nb,2,9\n", columns)
+  fills = [Fill { row_number: 2, answer: "7" }]
+  expect sheet.differs_only_by(fills, "zip,kg,cost\na,1,7\nb,2,9\n")
+  for rows in ["a,1,\nb,2,9", "a,1,7\nb,3,9", "b,2,9\na,1,7", "a,1,7", "a,1,7\nb,2,9\nc", "\""] {
+    expect not sheet.differs_only_by(fills, "zip,kg,cost\n{rows}")
+  }
+
+  overwrite = [Fill { row_number: 3, answer: "7" }]
+  expect not sheet.differs_only_by(overwrite, "zip,kg,cost\na,1,\nb,2,7\n")
+}
+
+table Piece      | text: Str {
+  letter         | "a"
+  comma          | ","
+  quote          | "\""
+  quoted_nothing | "\"\""
+  line_feed      | "\n"
+  line_ending    | "\r\n"
+  mark           | "\u{feff}"
+}
+
+test "every empty cell of any sheet that's accepted can be filled" (
+  first: Piece?,
+  pieces: List<Piece>,
+) {
+  header = each("zip,kg,cost", "\"cost\",zip,kg")
+  text = "{first?.text else ""}{header}\n{pieces.map(piece => piece.text).join("")}"
+  sheet = Sheet.parse(text, columns) catch _ { return }
+  empty_rows = sheet.rows.filter(row => row.cell == "")
+  filled = sheet.text_with(empty_rows.map(row => Fill { row_number: row.number, answer: "7" }))
+  expect rows_of(filled)
+    == sheet.rows.map(row => if row.cell == "" { Row { ..row, cell: "7" } } else { row })
+}
