@@ -1,0 +1,69 @@
+// Matches saved answers to the rows as they now stand. A row's position plays no part in that.
+import ./memory { Memory }
+import ./sheet { Fill, Inputs, Row }
+
+pub type Status =
+  | fillable(Text)  // Its cell is empty, and this answer is saved for its inputs.
+  | unanswered      // Its cell is empty, and the command has to be run.
+  | no_inputs       // Its cell is empty, and so is every input, as in a spacer or a footnote.
+  | misaligned      // Its cell is empty, but it has more cells than the header.
+  | current         // It holds the answer for its inputs.
+  | outdated        // It holds an answer for other inputs, or from another command.
+  | typed           // It holds something of the client's.
+
+pub fn status(row: Row, memory: Memory) -> Status {
+  if row.cell == "" {
+    if row.has_extra_cells { return :misaligned }
+    if row.inputs.all(input => input == "") { return :no_inputs }
+    return if memory.answers.get(row.inputs) is some(answer) {
+      :fillable(answer)
+    } else {
+      :unanswered
+    }
+  }
+
+  if memory.is_answer_for(row.inputs, row.cell) { return :current }
+  if memory.may_have_written(row.cell) { :outdated } else { :typed }
+}
+
+spec fn needs_answer(row: Row) -> Bool {
+  row.cell == "" and not row.has_extra_cells and any input in row.inputs { input != "" }
+}
+
+pub fn fills(rows: [Row], memory: Memory) -> List<Fill> {
+  // An answer only goes into an empty cell, of a row with exactly the inputs that it's saved for.
+  claim every fill in result {
+    any row in rows {
+      row.number == fill.row_number
+        and row.cell == ""
+        and memory.answers.get(row.inputs) == fill.answer
+    }
+  }
+
+  // No row that needs a saved answer is passed over.
+  claim every row in rows {
+    if needs_answer(row) and memory.answers.get(row.inputs) is some(answer) {
+      any fill in result { fill.row_number == row.number and fill.answer == answer }
+    }
+  }
+
+  rows.filter_map(row => {
+    :fillable(answer) = status(row, memory) else return none
+    Fill { row_number: row.number, answer }
+  })
+}
+
+// Returns the inputs that the command has yet to answer, once each, from the top of the sheet down.
+pub fn questions(rows: [Row], memory: Memory) -> Set<Inputs> {
+  claim every inputs in result { not memory.answers.has(inputs) }
+  claim every row in rows {
+    if needs_answer(row) { memory.answers.has(row.inputs) or result.has(row.inputs) }
+  }
+
+  var found = Set<Inputs>()
+  for row in rows {
+    if status(row, memory) is :unanswered { found.add(row.inputs) }
+  }
+
+  found
+}

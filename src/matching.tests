@@ -1,0 +1,74 @@
+import ./memory { Answer }
+
+fn answer(inputs: Inputs, value: Str, command: Str = "quote", column: Str = "cost") -> Answer {
+  Answer { command: [command], inputs, column, value }
+}
+
+fn knowing(answers: [Answer]) -> Memory {
+  var known = Memory.new(["quote"], "cost")
+  for saved in answers { known.learn(:answer(saved)) }
+  known
+}
+
+fn row(inputs: Inputs, cell: Str = "", number: Size = 2) -> Row { Row { number, inputs, cell } }
+
+test "only exactly the same inputs match" {
+  known = knowing([answer(["a", "1.0"], "5")])
+  expect status(row(["a", "1.0"]), known) == :fillable("5")
+
+  others: List<Inputs> = [
+    ["A", "1.0"],
+    ["a ", "1.0"],
+    ["a", "1"],
+    ["1.0", "a"],
+    ["a1.0", ""],
+    ["a"],
+  ]
+  for inputs in others { expect status(row(inputs), known) == :unanswered }
+}
+
+test "another command's answer is never used, and is outdated if it was for this column" {
+  known = knowing([answer(["a"], "5", "old"), answer(["a"], "6", "days", column: "days")])
+  expect status(row(["a"]), known) == :unanswered
+  expect status(row(["a"], "5"), known) == :outdated
+  expect status(row(["a"], "6"), known) == :typed
+}
+
+test "answers outlast a new name for their column" {
+  known = knowing([answer(["a"], "5", column: "price")])
+  expect status(row(["a"]), known) == :fillable("5")
+  expect status(row(["b"], "5"), known) == :outdated
+}
+
+test "a cell that isn't empty is current, outdated or the client's" {
+  known = knowing([answer(["a"], "5"), answer(["b"], "6")])
+  expect status(row(["a"], "5"), known) == :current
+  expect status(row(["b"], "5"), known) == :outdated
+  expect status(row(["c"], "5"), known) == :outdated
+  expect status(row(["a"], "free"), known) == :typed
+  expect status(row(["a"], " "), known) == :typed
+}
+
+test "an answer is recognized after a spreadsheet drops its trailing zeros" {
+  known = knowing([answer(["a"], "12.50"), answer(["b"], "100")])
+  expect status(row(["a"], "12.5"), known) == :current
+  expect status(row(["c"], "12.5"), known) == :outdated
+  expect status(row(["b"], "1"), known) == :typed
+}
+
+test "a row with no inputs, or with too many cells, is neither asked about nor filled" {
+  known = knowing([answer(["a", ""], "5")])
+  rows = [row(["", ""]), Row { ..row(["a", ""]), has_extra_cells: true }]
+  expect rows.map(each_row => status(each_row, known)) == [:no_inputs, :misaligned]
+  expect fills(rows, known).is_empty() and questions(rows, known).is_empty()
+}
+
+test "rows with the same inputs share one question, and the first answer to it" {
+  rows = [row(["b"], number: 2), row(["a"], number: 3), row(["b"], number: 4)]
+  expect questions(rows, knowing([])).keys() == [["b"], ["a"]]
+
+  known = knowing([answer(["b"], "5"), answer(["b"], "6")])
+  expect questions(rows, known).keys() == [["a"]]
+  expect fills(rows, known)
+    == [Fill { row_number: 2, answer: "5" }, Fill { row_number: 4, answer: "5" }]
+}

@@ -1,0 +1,72 @@
+// What this run and earlier ones have saved, arranged for looking up by a row's contents.
+import json { Json }
+import ./sheet { Inputs }
+
+// An answer, with all that produced it and the column that it was meant for.
+pub data Answer { command: List<Text>, inputs: Inputs, column: Text, value: Text }
+
+pub type Entry = answer(Answer)
+
+pub Entry is Json {
+  is_saved = true
+  tag = :member("type")
+}
+
+// What's known to a run that fills `column` by running `command`.
+pub type Memory {
+  pub readonly command: List<Text>,
+  pub readonly column: Text,
+  pub readonly answers: Map<Inputs, Text> = Map(),  // only those of this command
+  possibly_written: Set<Text> = Set(),  // any command's answers that may be in this column
+}
+
+pub fn Memory.new(take command: List<Text>, take column: Text) -> Memory {
+  claim result.answers.is_empty() and result.command == old command
+
+  Memory { command, column }
+}
+
+pub fn Memory.learn(edit self, entry: Entry) {
+  claim @command == old @command
+
+  // An answer is never forgotten or changed.
+  claim every inputs, value in old @answers { @answers.get(inputs) == value }
+
+  // An answer is only learned for the command and the inputs that produced it, and then always is.
+  claim every inputs, value in @answers {
+    (old @answers).has(inputs)
+      or (entry is :answer(answer)
+        and answer.command == @command
+        and answer.inputs == inputs
+        and answer.value == value)
+  }
+
+  claim if entry is :answer(answer) and answer.command == @command { @answers.has(answer.inputs) }
+
+  match entry {
+    :answer(answer) => {
+      is_same_command = answer.command == @command
+      if is_same_command and not @answers.has(answer.inputs) {
+        @answers[answer.inputs] = answer.value
+      }
+
+      if is_same_command or answer.column == @column {
+        @possibly_written.add(as_resaved(answer.value))
+      }
+    }
+  }
+}
+
+// Whether the cell holds this command's answer for these inputs.
+pub fn Memory.is_answer_for(self, inputs: Inputs, cell: Str) -> Bool {
+  @answers.get(inputs) is some(answer) and as_resaved(answer) == as_resaved(cell)
+}
+
+// Whether the cell holds any answer that a run may have put in this column.
+pub fn Memory.may_have_written(self, cell: Str) -> Bool { @possibly_written.has(as_resaved(cell)) }
+
+// A spreadsheet that opens 12.50 saves it as 12.5, which is still our answer and not the client's.
+// This is only for recognizing answers. Inputs are always compared exactly.
+fn as_resaved(cell: Str) -> Text {
+  if cell.to_float() is none { cell } else { cell.without_trailing_zeros() }
+}
