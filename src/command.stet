@@ -1,0 +1,55 @@
+// Runs the slow command for one row.
+import exec
+import system
+import ./sheet { Inputs }
+
+// A program and the arguments that come before a row's inputs.
+pub type Words = List<Text> where it.size > 0
+
+pub type Outcome = answered(Text) | failed(reason: Text) | interrupted
+
+// Each input is one more argument. No shell reads them, so a client's cell can't run anything.
+pub fn ask(words: Words, inputs: Inputs, timeout: Duration) -> Outcome {
+  if inputs.any(input => input.has(0)) { return :failed("an input has a NUL character in it") }
+
+  arguments = copy words[1..] + inputs.map(input => system.decode_file_name(input))
+
+  // If this program is killed, so is all that the command started. Otherwise the next run could be
+  // calculating an answer beside a leftover copy.
+  options = exec.Start { group: :tree_until_exit }
+  ran = exec.run(exec.any_program(words[0], arguments), options, timeout: timeout) catch e {
+    return if e.reason is :canceled { :interrupted } else { :failed("{e}") }
+  }
+
+  outcome_of(ran)
+}
+
+fn outcome_of(ran: exec.RunResult) -> Outcome {
+  claim if result is :answered(answer) {
+    ran.status == :exited(0) and ran.complete and answer != ""
+  }
+
+  output = ran.output_if_ok() else return :failed(describe_failure(ran))
+  text = output.utf8() else return :failed("the command's answer isn't UTF-8")
+  answer = without_line_endings(text)
+
+  // An empty answer would leave a cell that can't be told from one that was never filled.
+  if answer == "" { :failed("the command printed no answer") } else { :answered(answer) }
+}
+
+fn without_line_endings(text: Str) -> Str {
+  var rest = text
+  while rest.strip_suffix("\n") is some(line) { rest = line.trim_suffix("\r") }
+  rest
+}
+
+fn describe_failure(ran: exec.RunResult) -> Text {
+  ending = if ran.status is :killed(signal) {
+    "the command was killed by signal {signal}"
+  } else {
+    "the command exited with {ran.code()}"
+  }
+
+  errors = ran.error.utf8_lossy()
+  if errors.trim().lines().last() is some(line) { "{ending}: {line}" } else { ending }
+}
