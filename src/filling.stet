@@ -51,6 +51,7 @@ fn Run.ask(edit self, inputs: Inputs) {
 
 // Reads the sheet afresh, and writes in every saved answer that it's missing.
 fn Run.update_sheet(edit self) {
+  @file.recover()
   original = @file.read()
   current = Sheet.parse(original, @job.columns)
   fills = matching.fills(current.rows, @journal.memory)

@@ -1,10 +1,27 @@
 // The client's file, which they may save at any moment without taking any lock of ours.
-import file_changes
+//
+// Comparing the file and then renaming over it would lose a save that came between the two. So the
+// filled sheet is written to a spare file, which trades places with the sheet in one step. The file
+// that comes out is only removed once it's known to hold nothing new.
+import codec
 import file_details
 import io
+import sha256
+import unix { FileInfo }
 
 // `folder` is beside the sheet, and has all that this program keeps for it.
 pub type SheetFile { path: Path, pub readonly folder: Path }
+
+// The client saved two versions, and neither is known to include the other.
+pub data Conflict { kept_as: Text }
+
+pub Conflict is Shown {
+  fn text(self) -> LogLine {
+    "the sheet was saved twice while it was being replaced, so compare it with {@kept_as}"
+  }
+}
+
+const spare_prefix = "spare-"
 
 pub fn SheetFile.open(given: Path) -> SheetFile {
   // A link has to stay a link, and to share its answers and its lock with the file it leads to.
@@ -15,9 +32,103 @@ pub fn SheetFile.open(given: Path) -> SheetFile {
   SheetFile { path, folder }
 }
 
-pub fn SheetFile.read(self) -> List<u8> { io.read(@path) }
+// Fails with `busy` or `changed` if the client is in the middle of a save.
+pub fn SheetFile.read(self) -> List<u8> { read_whole(@path) }
+
+fn read_whole(path: Path) -> List<u8> {
+  before = io.stat(path)
+  contents = io.read(path)
+  if io.is_open_for_writing(path) == true { fail io.error(path, :busy) }
+  if io.stat(path) != before { fail io.error(path, :changed) }
+  contents
+}
 
 // Puts `filled` in place of `original`, or fails with `changed` if the sheet no longer holds that.
+// Only one run at a time may call this or `recover`.
 pub fn SheetFile.replace(self, original: [u8], filled: [u8]) {
-  file_changes.Snapshot { bytes: copy original }.replace_if_unchanged(@path, filled)
+  // A swap only needs the folder to be writable, so it would go around a read-only sheet.
+  if FileInfo.check_access(@path, :write) is :failed(reason) { fail io.error(@path, reason) }
+
+  versions = Versions { original: digest(original), filled: digest(filled) }
+  @swap_in(versions, original, filled) catch e {
+    @recover()
+    fail e
+  }
+}
+
+// The digests of a sheet before and after it was filled. They're in the spare file's name, so that
+// even after a crash, any other contents are known to be the client's.
+type Versions { original: Text, filled: Text }
+
+fn digest(contents: [u8]) -> Text { codec.hex(sha256.sha256(contents)[..16]) }
+
+// Returns none for a file that's missing or is being written.
+fn digest_of(path: Path) -> Text? {
+  contents = read_whole(path) catch io.Error { reason: :missing | :busy | :changed, .. } {
+    return none
+  }
+
+  digest(contents)
+}
+
+fn SheetFile.draft(self) -> Path { "{@folder}/draft" }
+
+fn SheetFile.spare(self, versions: Versions) -> Path {
+  name = "{spare_prefix}{versions.original}-{versions.filled}"
+  "{@folder}/{name}"
+}
+
+fn SheetFile.swap_in(self, versions: Versions, original: [u8], filled: [u8]) {
+  // A spare that was only partly written would pass for a client's save, so it starts as a draft.
+  spare = @spare(versions)
+  io.stage(@path, filled, at: @draft())
+  io.rename_new(@draft(), spare)
+
+  if @read() != original { fail io.error(@path, :changed) }
+
+  // On a disk that can't swap, such as NFS, that comparison is all that can be done.
+  if not io.swap(spare, @path) { return io.rename(spare, @path) }
+
+  if digest_of(spare) != versions.original { fail io.error(@path, :changed) }
+  io.remove(spare)
+}
+
+// Clears up after a `replace` that failed or was killed.
+pub fn SheetFile.recover(self) {
+  io.remove(@draft())
+  for name in io.list_names(@folder) {
+    digests = name.strip_prefix(spare_prefix) else continue
+    (original, some(filled)) = digests.cut('-') else continue
+    @settle(Versions { original, filled })
+  }
+}
+
+// Gets rid of a spare file, without losing a save of the client's that's in it.
+fn SheetFile.settle(self, versions: Versions) {
+  // The swap may not be on the disk yet, and it has to get there before the removal does.
+  io.sync_parent(@path)
+
+  spare = @spare(versions)
+  held = digest_of(spare)
+  if held == versions.original or held == versions.filled { return io.remove(spare) }
+
+  // Their save goes back, unless they've saved again since. That can happen during this swap too.
+  if digest_of(@path) == versions.filled and io.swap(spare, @path) {
+    if digest_of(spare) == versions.filled { return io.remove(spare) }
+  }
+
+  fail Conflict { kept_as: @keep_beside(spare).display() }
+}
+
+fn SheetFile.keep_beside(self, spare: Path) -> Path {
+  var number = 1
+  loop {
+    kept: Path = "{@path}.conflict-{number}.csv"
+    io.rename_new(spare, kept) catch io.Error { reason: :exists, .. } {
+      number += 1
+      continue
+    }
+
+    return kept
+  }
 }
