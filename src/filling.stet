@@ -1,11 +1,20 @@
 // One run: asks the command what isn't known yet, and brings the sheet up to date.
+import io
+import tasks
 import ./command
 import ./journal { Journal }
 import ./matching
 import ./memory { Answer, Memory }
 import ./report { Report }
 import ./sheet { Columns, Inputs, Row, Sheet }
-import ./sheet_file { SheetFile }
+import ./sheet_file { Conflict, SheetFile }
+
+// How long to ask questions before the sheet is read and written again. Writing it after every
+// answer would be slow for a large sheet, and would keep interrupting a client's editor.
+const round_length = 30s
+
+// How long to wait for a client who's in the middle of a save.
+const patience = 10s
 
 pub data Job { columns: Columns, command: command.Words, timeout: Duration }
 
@@ -24,18 +33,30 @@ pub fn fill(path: Path, take job: Job) -> Report {
   journal = Journal.open("{file.folder}/answers", Memory.new(job.command, job.columns.target))
   var run = Run { job, file, journal }
   run.update_sheet()
-  loop {
-    questions = run.questions()
-    if questions.is_empty() { break }
-    for inputs in questions { run.ask(inputs) }
-    run.update_sheet()
+  while run.has_work() {
+    run.ask_for_a_round()
+    run.update_sheet() catch e {
+      // A sheet that's broken or held open for a while shouldn't stop a night's work.
+      if e is Conflict(_) or not run.has_work() { fail e }
+      Log.line("sheetfill: will try the sheet again later: {e}")
+    }
   }
 
   run.print_report()
 }
 
+fn Run.has_work(self) -> Bool { not @questions().is_empty() }
+
 fn Run.questions(self) -> List<Inputs> {
   matching.questions(@rows, @journal.memory).keys().filter(inputs => not @failures.has(inputs))
+}
+
+fn Run.ask_for_a_round(edit self) {
+  deadline = Clock.monotonic() + round_length
+  for inputs in @questions() {
+    @ask(inputs)
+    if Clock.monotonic() >= deadline { return }
+  }
 }
 
 fn Run.ask(edit self, inputs: Inputs) {
@@ -51,6 +72,21 @@ fn Run.ask(edit self, inputs: Inputs) {
 
 // Reads the sheet afresh, and writes in every saved answer that it's missing.
 fn Run.update_sheet(edit self) {
+  deadline = Clock.monotonic() + patience
+  loop {
+    // Some editors move the old file away before they write the new one, so it may be missing.
+    @try_to_update_sheet() catch io.Error(e) {
+      is_being_saved = e.reason is :changed | :busy | :missing
+      if not is_being_saved or Clock.monotonic() >= deadline { fail e }
+      if tasks.sleep(200ms) is not :woke { fail e }
+      continue
+    }
+
+    return
+  }
+}
+
+fn Run.try_to_update_sheet(edit self) {
   @file.recover()
   original = @file.read()
   current = Sheet.parse(original, @job.columns)

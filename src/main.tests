@@ -1,6 +1,9 @@
 // These tests run the real main on a simulated machine.
+import sim
 import tasks
-import server/scenarios { CommandResult, read_file, run_command, write_file }
+import server/scenarios {
+  CommandResult, read_file, remove_file, run_command, start_command, wait, write_file,
+}
 
 const usual_arguments = "s.csv -c cost -i zip -i kg -- quote"
 
@@ -136,5 +139,83 @@ test "a mistake in the arguments runs nothing and changes nothing" with scenario
 
     expect_rows("a,1,")
     expect asked().is_empty()
+  })
+}
+
+test "the client sorts, deletes, edits and types while the command runs" with scenarios {
+  with_rows("a,1, b,2, c,3, d,4,", () => {
+    process = start_command(usual_arguments)
+    wait(25s)
+    save_rows("d,4, b,2,mine a,7, a,1,")
+    expect process.wait_for_exit(1h) == 0
+    expect_rows("d,4,d/4 b,2,mine a,7,a/7 a,1,a/1")
+    expect asked() == ["a/1", "b/2", "d/4", "a/7"]
+  })
+}
+
+test "a sheet that's broken for a while doesn't stop the work" with scenarios {
+  with_rows("a,1, b,2, c,3,", () => {
+    process = start_command(usual_arguments)
+    wait(25s)
+    save_rows("\"")
+    wait(25s)
+    save_rows("c,3, a,1,")
+    expect process.wait_for_exit(1h) == 0
+    expect process.stderr().contains("will try the sheet again later")
+    expect_rows("c,3,c/3 a,1,a/1")
+  })
+}
+
+test "a sheet that's missing for a moment is waited for" with scenarios {
+  with_rows("a,1,", () => {
+    process = start_command(usual_arguments)
+    wait(15s)
+    remove_file("s.csv")
+    wait(10s)
+    save_rows("a,1,")
+    expect process.wait_for_exit(1h) == 0
+    expect_rows("a,1,a/1")
+  })
+}
+
+test "a sheet that's removed isn't brought back, and its answers are kept" with scenarios {
+  with_rows("a,1,", () => {
+    process = start_command(usual_arguments)
+    wait(15s)
+    remove_file("s.csv")
+    expect process.wait_for_exit(1h) == 2
+    expect read_file("s.csv") is none
+
+    save_rows("a,1,")
+    expect fill().exit_code == 0
+    expect_rows("a,1,a/1")
+    expect asked() == ["a/1"]
+  })
+}
+
+const most_file_operations = 150
+
+test "a save just before any of a run's file operations is kept" with scenarios {
+  with_rows("a,1, b,2,", () => {
+    edited = "b,2,mine a,7, a,1,"
+    operation = each(1..=most_file_operations)
+    (ran, save) = sim.pause_at_file_operation(operation, 1m, fill, _ => save_rows(edited))
+    expect ran.exit_code == 0
+    if save is none { return expect_rows("a,1,a/1 b,2,b/2") }
+
+    expect operation < most_file_operations  // So no operation was left out.
+    expect fill().exit_code == 0
+    expect_rows("b,2,mine a,7,a/7 a,1,a/1")
+    expect Set.of(asked()).size == asked().size
+  })
+}
+
+test "of two runs at once, one does the work and the other is refused" with scenarios {
+  with_rows("a,1, b,2,", () => {
+    runs = simulate(only: [], () => tasks.map_index(2, _ => fill()))
+    expect runs.map(ran => (ran.exit_code, ran.stderr)).sorted()
+      == [(0, ""), (2, "sheetfill: another run is filling this sheet\n")]
+    expect_rows("a,1,a/1 b,2,b/2")
+    expect asked() == ["a/1", "b/2"]
   })
 }
