@@ -27,7 +27,8 @@ type Run {
   filled_count: Int = 0,
 }
 
-// Fills the column, and prints a report.
+// Fills the column, and prints a report. If the task is canceled, it stops the command, but still
+// writes in the answers that it has and reports.
 pub fn fill(path: Path, take job: Job) -> Report {
   file = SheetFile.open(path)
   journal = Journal.open("{file.folder}/answers", Memory.new(job.command, job.columns.target))
@@ -45,7 +46,7 @@ pub fn fill(path: Path, take job: Job) -> Report {
   run.print_report()
 }
 
-fn Run.has_work(self) -> Bool { not @questions().is_empty() }
+fn Run.has_work(self) -> Bool { not tasks.is_canceled() and not @questions().is_empty() }
 
 fn Run.questions(self) -> List<Inputs> {
   matching.questions(@rows, @journal.memory).keys().filter(inputs => not @failures.has(inputs))
@@ -55,7 +56,7 @@ fn Run.ask_for_a_round(edit self) {
   deadline = Clock.monotonic() + round_length
   for inputs in @questions() {
     @ask(inputs)
-    if Clock.monotonic() >= deadline { return }
+    if tasks.is_canceled() or Clock.monotonic() >= deadline { return }
   }
 }
 
@@ -63,7 +64,7 @@ fn Run.ask(edit self, inputs: Inputs) {
   match command.ask(@job.command, inputs, @job.timeout) {
     :answered(value) => {
       answer = Answer { command: @job.command, inputs, column: @job.columns.target, value }
-      @journal.save([:answer(answer)])
+      tasks.uncanceled(forever, () => @journal.save([:answer(answer)]))
     }
     :failed(reason) => @failures[inputs] = reason
     :interrupted => {}
@@ -75,7 +76,7 @@ fn Run.update_sheet(edit self) {
   deadline = Clock.monotonic() + patience
   loop {
     // Some editors move the old file away before they write the new one, so it may be missing.
-    @try_to_update_sheet() catch io.Error(e) {
+    tasks.uncanceled(forever, () => @try_to_update_sheet()) catch io.Error(e) {
       is_being_saved = e.reason is :changed | :busy | :missing
       if not is_being_saved or Clock.monotonic() >= deadline { fail e }
       if tasks.sleep(200ms) is not :woke { fail e }

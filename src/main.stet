@@ -1,6 +1,7 @@
 // sheetfill SHEET --column NAME --input NAME... -- COMMAND...
 import cli
 import io
+import sockets
 import ./command
 import ./filling { Job }
 import ./sheet { Columns }
@@ -22,8 +23,7 @@ Options is cli.Cli {
   sheet as "SHEET", column as "-c --column NAME", inputs as "-i --input NAME", command as "COMMAND"
 }
 
-fn main() -> u8 {
-  options = cli.read<Options>("sheetfill") catch e { return cli.report(e) }
+fn run(options: Options) -> u8 {
   job = Job {
     columns: Columns { target: options.column, inputs: options.inputs },
     command: options.command,
@@ -32,4 +32,11 @@ fn main() -> u8 {
 
   report = filling.fill(options.sheet.path(), job) catch e { return io.report(2, "sheetfill: {e}") }
   if report.needs_attention() { 1 } else { 0 }
+}
+
+fn main() -> u8 {
+  options = cli.read<Options>("sheetfill") catch e { return cli.report(e) }
+  (exit_code, received) = sockets.until_signal([:int, :term, :hup], 1m, () => run(options))
+  if received is some(signal) { Signals.exit_with_signal(signal) }
+  exit_code
 }

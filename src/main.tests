@@ -2,7 +2,7 @@
 import sim
 import tasks
 import server/scenarios {
-  CommandResult, read_file, remove_file, run_command, start_command, wait, write_file,
+  CommandResult, power_loss, read_file, remove_file, run_command, start_command, wait, write_file,
 }
 
 const usual_arguments = "s.csv -c cost -i zip -i kg -- quote"
@@ -217,5 +217,51 @@ test "of two runs at once, one does the work and the other is refused" with scen
       == [(0, ""), (2, "sheetfill: another run is filling this sheet\n")]
     expect_rows("a,1,a/1 b,2,b/2")
     expect asked() == ["a/1", "b/2"]
+  })
+}
+
+test "Ctrl-C writes in the answers so far, and the next run carries on" with scenarios {
+  with_rows("a,1, b,2, c,3,", () => {
+    process = start_command(usual_arguments)
+    wait(25s)
+    process.signal(:int)
+    expect process.wait_for_exit(5s) == 130
+    expect process.stdout()
+      == lines([`row 2: filled: "a/1"`, "1 filled, 0 outdated, 0 failed, 2 waiting"])
+    expect_rows("a,1,a/1 b,2, c,3,")
+
+    expect fill().exit_code == 0
+    expect asked() == ["a/1", "b/2", "b/2", "c/3"]
+  })
+}
+
+test "an answer that hadn't reached the sheet outlasts a power cut and a sort" with scenarios {
+  with_rows("a,1, b,2,", () => {
+    _ = start_command(usual_arguments)
+    wait(25s)
+    power_loss()
+    expect_rows("a,1, b,2,")
+
+    save_rows("b,2, a,1,")
+    expect fill().exit_code == 0
+    expect_rows("b,2,b/2 a,1,a/1")
+    expect asked() == ["a/1", "b/2", "b/2"]
+  })
+}
+
+test "whatever fails, the sheet is whole, and the next run repeats no saved answer" with scenarios {
+  with_rows("a,1, b,2,mine c,3,", () => {
+    ran = simulate(fill)
+    finished = "a,1,a/1 b,2,mine c,3,c/3"
+    if ran.exit_code == 0 { expect_rows(finished) }
+    states = ["a,1, b,2,mine c,3,", "a,1,a/1 b,2,mine c,3,", "a,1, b,2,mine c,3,c/3", finished]
+    expect states.any(rows => read_file("s.csv") == csv_of(rows))
+
+    journal = read_file("s.csv.fill/answers") else ""
+    asked_before = asked().size
+    expect fill().exit_code == 0
+    expect_rows(finished)
+    for question in asked()[asked_before..] { expect not journal.contains("\"{question}\"}") }
+    expect read_file("s.csv.conflict-1.csv") is none
   })
 }
