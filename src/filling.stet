@@ -4,7 +4,7 @@ import tasks
 import ./command
 import ./journal { Journal }
 import ./matching
-import ./memory { Answer, Memory }
+import ./memory { Answer, Entry, Memory }
 import ./report { Report }
 import ./sheet { Columns, Inputs, Row, Sheet }
 import ./sheet_file { Conflict, SheetFile }
@@ -91,6 +91,9 @@ fn Run.try_to_update_sheet(edit self) {
   @file.recover()
   original = @file.read()
   current = Sheet.parse(original, @job.columns)
+  typed = matching.newly_typed(current.rows, @journal.memory)
+  if not typed.is_empty() { @journal.save(typed.map(cell => Entry.typed(cell))) }
+
   fills = matching.fills(current.rows, @journal.memory)
   if not fills.is_empty() { @file.replace(original, current.text_with(fills)) }
 

@@ -92,6 +92,15 @@ test "an edited row is reported as outdated until its cell is emptied" with scen
   })
 }
 
+test "a typed value isn't called outdated when another row gets it as an answer" with scenarios {
+  with_rows("a,1, b,2,a/1", () => {
+    expect fill().stdout.ends_with("1 filled, 0 outdated, 0 failed, 1 typed by hand\n")
+    journal = read_file("s.csv.fill/answers")
+    expect fill() == CommandResult { stdout: "0 filled, 0 outdated, 0 failed, 1 typed by hand\n" }
+    expect read_file("s.csv.fill/answers") == journal
+  })
+}
+
 test "each command has its own answers" with scenarios {
   with_rows("a,1,", () => {
     for (extra, answer) in [("", "a/1"), ("-c --", "-c/--/a/1"), ("", "a/1")] {

@@ -1,5 +1,5 @@
 // Matches saved answers to the rows as they now stand. A row's position plays no part in that.
-import ./memory { Memory }
+import ./memory { Memory, TypedCell }
 import ./sheet { Fill, Inputs, Row }
 
 pub type Status =
@@ -23,6 +23,7 @@ pub fn status(row: Row, memory: Memory) -> Status {
   }
 
   if memory.is_answer_for(row.inputs, row.cell) { return :current }
+  if memory.was_typed(row.inputs, row.cell) { return :typed }
   if memory.may_have_written(row.cell) { :outdated } else { :typed }
 }
 
@@ -66,4 +67,10 @@ pub fn questions(rows: [Row], memory: Memory) -> Set<Inputs> {
   }
 
   found
+}
+
+pub fn newly_typed(rows: [Row], memory: Memory) -> List<TypedCell> {
+  rows
+    .filter(row => status(row, memory) is :typed and not memory.was_typed(row.inputs, row.cell))
+    .map(row => TypedCell { column: memory.column, inputs: row.inputs, value: row.cell })
 }

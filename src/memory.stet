@@ -5,7 +5,11 @@ import ./sheet { Inputs }
 // An answer, with all that produced it and the column that it was meant for.
 pub data Answer { command: List<Text>, inputs: Inputs, column: Text, value: Text }
 
-pub type Entry = answer(Answer)
+// A cell that held none of the answers when it was seen, so it must be the client's. Unless that's
+// noted, it would look outdated as soon as the command gave the same value for another row.
+pub data TypedCell { column: Text, inputs: Inputs, value: Text }
+
+pub type Entry = answer(Answer) | typed(TypedCell)
 
 pub Entry is Json {
   is_saved = true
@@ -18,6 +22,7 @@ pub type Memory {
   pub readonly column: Text,
   pub readonly answers: Map<Inputs, Text> = Map(),  // only those of this command
   possibly_written: Set<Text> = Set(),  // any command's answers that may be in this column
+  typed: Set<(Inputs, Text)> = Set(),
 }
 
 pub fn Memory.new(take command: List<Text>, take column: Text) -> Memory {
@@ -54,6 +59,7 @@ pub fn Memory.learn(edit self, entry: Entry) {
         @possibly_written.add(as_resaved(answer.value))
       }
     }
+    :typed(cell) => if cell.column == @column { @typed.add((cell.inputs, as_resaved(cell.value))) }
   }
 }
 
@@ -64,6 +70,10 @@ pub fn Memory.is_answer_for(self, inputs: Inputs, cell: Str) -> Bool {
 
 // Whether the cell holds any answer that a run may have put in this column.
 pub fn Memory.may_have_written(self, cell: Str) -> Bool { @possibly_written.has(as_resaved(cell)) }
+
+pub fn Memory.was_typed(self, inputs: Inputs, cell: Str) -> Bool {
+  @typed.has((inputs, as_resaved(cell)))
+}
 
 // A spreadsheet that opens 12.50 saves it as 12.5, which is still our answer and not the client's.
 // This is only for recognizing answers. Inputs are always compared exactly.
