@@ -274,3 +274,89 @@ test "whatever fails, the sheet is whole, and the next run repeats no saved answ
     expect read_file("s.csv.conflict-1.csv") is none
   })
 }
+
+// With so few zips, rows often share their inputs, or get back those that they once had.
+type Zip = a | b | c | bad
+
+type Step =
+  | add_row(Zip)
+  | delete_row(u8)
+  | move_to_top(u8)
+  | edit_zip(u8, Zip)
+  | type_cell(u8)
+  | empty_cell(u8)
+  | run_program
+
+// Unlike the program, the model knows where each cell came from.
+type Cell = empty | typed | answer_for(Zip)
+type ModelRow { zip: Zip, cell: Cell = :empty }
+type Model { rows: List<ModelRow>, asked: List<Text> = [] }
+
+fn Model.text(self) -> Text {
+  rows = @rows.map(row => match row.cell {
+    :empty => "{row.zip.name},1,"
+    :typed => "{row.zip.name},1,mine"
+    :answer_for(zip) => "{row.zip.name},1,{zip.name}/1"
+  })
+
+  rows.join(" ")
+}
+
+fn Model.edit_sheet(edit self, step: Step) {
+  if step is :add_row(zip) { @rows.push(ModelRow { zip }) }
+  size = @rows.size
+  if size == 0 { return }
+
+  match step {
+    :delete_row(at) => _ = @rows.remove(Int(at) % size)
+    :move_to_top(at) => @rows.swap(0, Int(at) % size)
+    :edit_zip(at, zip) => @rows[Int(at) % size].zip = zip
+    :type_cell(at) => @rows[Int(at) % size].cell = :typed
+    :empty_cell(at) => @rows[Int(at) % size].cell = :empty
+    :add_row(_) | :run_program => {}
+  }
+}
+
+// Returns the lines that should be printed about rows.
+fn Model.run_program(edit self) -> List<Text> {
+  var report = List<Text>(), has_tried_bad = false
+  for index in 0..@rows.size {
+    ModelRow { zip, cell } = @rows[index]
+    start = "row {index + 2}"
+    answer = "{zip.name}/1"
+    if cell is :answer_for(other) and other != zip {
+      report.push(
+        "{start}: outdated: \"{other.name}/1\" is an answer for other inputs or another command"
+      )
+    } else if cell is :empty and zip is :bad {
+      if not has_tried_bad { @asked.push(answer) }
+      has_tried_bad = true
+      report.push("{start}: failed: the command exited with 3: no route")
+    } else if cell is :empty {
+      @asked.push_unique(answer)
+      @rows[index].cell = :answer_for(zip)
+      report.push("{start}: filled: \"{answer}\"")
+    }
+  }
+
+  report
+}
+
+test "the sheet, the report and the command's runs match a model" (steps: List<Step>)
+    with scenarios {
+  with_rows("", () => {
+    var model = Model { rows: [ModelRow { zip: :a }, ModelRow { zip: :b }] }
+    all_steps: List<Step> = [:run_program] + steps + [:run_program]
+    for step in all_steps {
+      model.edit_sheet(step)
+      if step is not :run_program { continue }
+
+      save_rows(model.text())
+      printed = fill().stdout
+      about_rows = printed.lines().filter(line => line.starts_with("row "))
+      expect about_rows.sorted().join("\n") == model.run_program().sorted().join("\n")
+      expect_rows(model.text())
+      expect asked() == model.asked
+    }
+  })
+}
