@@ -38,7 +38,10 @@ pub fn SheetFile.read(self) -> List<u8> { read_whole(@path) }
 fn read_whole(path: Path) -> List<u8> {
   before = io.stat(path)
   contents = io.read(path)
-  if io.is_open_for_writing(path) == true { fail io.error(path, :busy) }
+  if io.is_open_for_writing(path) == true {
+    fail io.Error { path: "{path} (open for writing in another program)", reason: :busy }
+  }
+
   if io.stat(path) != before { fail io.error(path, :changed) }
   contents
 }
@@ -86,11 +89,12 @@ fn SheetFile.swap_in(self, versions: Versions, original: [u8], filled: [u8]) {
 
   if @read() != original { fail io.error(@path, :changed) }
 
-  // On a disk that can't swap, such as NFS, that comparison is all that can be done.
-  if not io.swap(spare, @path) { return io.rename(spare, @path) }
+  // A sync here would give a save time to arrive. On a disk that can't swap, such as NFS, that
+  // comparison is all that can be done.
+  if not io.swap(spare, @path, durable: false) { return io.rename(spare, @path) }
 
   if digest_of(spare) != versions.original { fail io.error(@path, :changed) }
-  io.remove(spare)
+  @discard(spare)
 }
 
 // Clears up after a `replace` that failed or was killed.
@@ -105,19 +109,22 @@ pub fn SheetFile.recover(self) {
 
 // Gets rid of a spare file, without losing a save of the client's that's in it.
 fn SheetFile.settle(self, versions: Versions) {
-  // The swap may not be on the disk yet, and it has to get there before the removal does.
-  io.sync_parent(@path)
-
   spare = @spare(versions)
   held = digest_of(spare)
-  if held == versions.original or held == versions.filled { return io.remove(spare) }
+  if held == versions.original or held == versions.filled { return @discard(spare) }
 
   // Their save goes back, unless they've saved again since. That can happen during this swap too.
   if digest_of(@path) == versions.filled and io.swap(spare, @path) {
-    if digest_of(spare) == versions.filled { return io.remove(spare) }
+    if digest_of(spare) == versions.filled { return @discard(spare) }
   }
 
   fail Conflict { kept_as: @keep_beside(spare).display() }
+}
+
+fn SheetFile.discard(self, spare: Path) {
+  // The swap may not be on the disk yet, and it has to get there before the removal does.
+  io.sync_parent(@path)
+  io.remove(spare)
 }
 
 fn SheetFile.keep_beside(self, spare: Path) -> Path {

@@ -1,0 +1,92 @@
+#!/usr/bin/env python3
+"""Runs the built program beside real signals, processes and writers."""
+import os
+import signal
+import subprocess
+import time
+from pathlib import Path
+
+
+def start(sheet, script):
+    arguments = [sheet, "-c", "out", "-i", "in", "--", "sh", "-c", script, "sh"]
+    return subprocess.Popen([os.environ["PROGRAM"], *arguments], stdout=subprocess.PIPE, text=True)
+
+
+def finish(run, exit_code=0):
+    report, _ = run.communicate(timeout=60)
+    assert run.returncode == exit_code, (run.returncode, report)
+    return report
+
+
+def wait_until(condition):
+    deadline = time.monotonic() + 30
+    while not condition():
+        assert time.monotonic() < deadline, "gave up waiting"
+        time.sleep(0.01)
+
+
+def is_running(pid):
+    try:
+        return Path(f"/proc/{pid}/stat").read_text().split()[2] != "Z"
+    except (FileNotFoundError, ProcessLookupError):
+        return False
+
+
+def stop_and_resume(stop, sheet_after_stop):
+    sheet = Path(f"{stop.name}.csv")
+    sheet.write_text("in,out\na,\nb,\nc,\n")
+    for name in ["asked", "pid"]:
+        Path(name).write_text("")
+
+    # The first time that it's asked about b, it prints half an answer and hangs in a grandchild.
+    script = """
+        echo "$1" >> asked
+        printf %s "$1"
+        if [ "$1" = b ] && [ ! -s pid ]; then sleep 100 & echo $! > pid; wait; fi
+        echo !
+    """
+    run = start(sheet, script)
+    wait_until(Path("pid").read_text)
+    run.send_signal(stop)
+    finish(run, -stop)
+    wait_until(lambda: not is_running(int(Path("pid").read_text())))
+    assert sheet.read_text() == sheet_after_stop
+
+    sheet.write_text("in,out\nc,mine\nb,\na,\n")
+    finish(start(sheet, script))
+    assert sheet.read_text() == "in,out\nc,mine\nb,b!\na,a!\n"
+    assert Path("asked").read_text() == "a\nb\nb\n"
+
+
+def slow_save_in_place():
+    sheet = Path("slow.csv")
+    with sheet.open("w") as client:
+        sheet.chmod(0o640)
+        client.write("in,out\na,\nhal")
+        client.flush()
+        run = start(sheet, 'echo "$1" | tee -a slow.asked')
+        wait_until(Path("slow.csv.fill/answers").exists)
+        time.sleep(0.5)
+        client.write("f,\n")
+
+    finish(run)
+    assert sheet.read_text() == "in,out\na,a\nhalf,half\n"
+    assert Path("slow.asked").read_text() == "a\nhalf\n"
+    assert sheet.stat().st_mode & 0o777 == 0o640
+    assert os.listdir("slow.csv.fill") == ["answers"]
+
+
+def as_many_rows_as_a_spreadsheet_holds():
+    sheet = Path("large.csv")
+    rows = range(2**20 - 1)
+    sheet.write_text("id,in,out\n" + "".join(f'"{row}",{row % 100},\n' for row in rows))
+    report = finish(start(sheet, 'echo "$1!"'))
+    assert report.endswith(f"\n{len(rows)} filled, 0 outdated, 0 failed\n")
+    filled = "".join(f'"{row}",{row % 100},{row % 100}!\n' for row in rows)
+    assert sheet.read_text() == "id,in,out\n" + filled
+
+
+stop_and_resume(signal.SIGKILL, "in,out\na,\nb,\nc,\n")
+stop_and_resume(signal.SIGTERM, "in,out\na,a!\nb,\nc,\n")
+slow_save_in_place()
+as_many_rows_as_a_spreadsheet_holds()
