@@ -30,6 +30,8 @@ type Run {
 // Fills the column, and prints a report. If the task is canceled, it stops the command, but still
 // writes in the answers that it has and reports.
 pub fn fill(path: Path, take job: Job) -> Report {
+  claim never uses programs except [Run.ask]
+
   file = SheetFile.open(path)
   journal = Journal.open("{file.folder}/answers", Memory.new(job.command, job.columns.target))
   var run = Run { job, file, journal }
@@ -48,8 +50,10 @@ pub fn fill(path: Path, take job: Job) -> Report {
 
 fn Run.has_work(self) -> Bool { not tasks.is_canceled() and not @questions().is_empty() }
 
-fn Run.questions(self) -> List<Inputs> {
-  matching.questions(@rows, @journal.memory).keys().filter(inputs => not @failures.has(inputs))
+fn Run.questions(self) -> Set<Inputs> {
+  var questions = matching.questions(@rows, @journal.memory)
+  questions.retain(inputs => not @failures.has(inputs))
+  questions
 }
 
 fn Run.ask_for_a_round(edit self) {
@@ -61,6 +65,22 @@ fn Run.ask_for_a_round(edit self) {
 }
 
 fn Run.ask(edit self, inputs: Inputs) {
+  // A saved answer is never calculated again.
+  proved require not @journal.memory.answers.has(inputs)
+
+  // What the command answers is saved for these inputs, and for no others.
+  claim before command.ask(words, asked, _) { words == old @job.command and asked == inputs }
+  claim before Journal.save(_, entries) {
+    entries is [:answer(answer)]
+      and answer.command == old @job.command
+      and answer.inputs == inputs
+      and any command.ask(_, _, _) returned outcome { outcome == :answered(answer.value) }
+  }
+
+  claim every known, _ in @journal.memory.answers {
+    known == inputs or (old @journal.memory.answers).has(known)
+  }
+
   match command.ask(@job.command, inputs, @job.timeout) {
     :answered(value) => {
       answer = Answer { command: @job.command, inputs, column: @job.columns.target, value }

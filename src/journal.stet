@@ -58,6 +58,11 @@ pub fn Journal.save(edit self, entries: [Entry]) {
   // Nothing is used until it's on the disk.
   claim before Memory.learn(_, _) { io.Appender.sync returned _ }
 
+  claim every inputs, _ in @memory.answers {
+    (old @memory.answers).has(inputs)
+      or any entry in entries { entry is :answer(answer) and answer.inputs == inputs }
+  }
+
   @log.add(entries.map(encode).join(""))
   @log.sync()
   for entry in entries { @memory.learn(entry) }

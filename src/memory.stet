@@ -59,7 +59,9 @@ pub fn Memory.learn(edit self, entry: Entry) {
         @possibly_written.add(as_resaved(answer.value))
       }
     }
-    :typed(cell) => if cell.column == @column { @typed.add((cell.inputs, as_resaved(cell.value))) }
+    :typed(cell) => if cell.column == @column {
+      @typed.add((copy cell.inputs, as_resaved(cell.value)))
+    }
   }
 }
 
@@ -72,7 +74,7 @@ pub fn Memory.is_answer_for(self, inputs: Inputs, cell: Str) -> Bool {
 pub fn Memory.may_have_written(self, cell: Str) -> Bool { @possibly_written.has(as_resaved(cell)) }
 
 pub fn Memory.was_typed(self, inputs: Inputs, cell: Str) -> Bool {
-  @typed.has((inputs, as_resaved(cell)))
+  @typed.has((copy inputs, as_resaved(cell)))
 }
 
 // A spreadsheet that opens 12.50 saves it as 12.5, which is still our answer and not the client's.
