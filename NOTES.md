@@ -11,3 +11,23 @@
 4. The sheet is never left half written, and a save that the client makes during a run is never lost.
 5. What a failed or interrupted command printed is never taken for an answer.
 6. Every row that was filled, is outdated or failed is reported.
+
+README.md, under Files, gives the two limits of rule 4.
+
+## Other rules
+- The sheet has to be valid CSV in UTF-8, with or without a byte-order mark. Anything else is refused, not guessed at or repaired.
+- Each named column has to be in the header exactly once, spelled exactly. The column to fill isn't created, and can't be an input.
+- Inputs match by their text alone: `1.0` isn't `1`, and spaces and case count. Quoting, the order of the columns and their headings don't.
+- A cell with only a space in it counts as typed.
+- A row whose inputs are all empty is skipped without a report.
+- A row with fewer cells than the header ends in empty cells. One with more isn't filled, and is reported as failed if its cell is empty.
+- An answer is the command's output without its final line endings. It's written as it is, even if a spreadsheet would take it for a formula.
+- A row fails if the command can't start, times out, is killed, exits with a code other than 0, prints nothing or prints something that isn't UTF-8. Rows with the same inputs share one try in each run.
+- The command gets no standard input and no terminal, and has no time limit without `--timeout`. If it's stopped, so is all that it started.
+- A command that was cut off before its answer was saved is run again.
+- A cell is outdated if it isn't the answer for its row, but is some answer of this command, or of another command for this column. `12.5` counts as the answer `12.50`, since spreadsheets drop zeros. An answer that's reformatted in any other way counts as typed.
+- A cell that has been seen to be typed isn't called outdated later, as long as it and its row's inputs stay the same.
+- A filled row is reported by its number when it was written, and other rows by their numbers at the end of the run.
+- A sheet that's open for writing, changing or briefly missing is waited for, for 10 seconds. If it can't be updated in the middle of a run, the run carries on and tries later. At the start or the end, that's an error, and the answers stay saved.
+- A damaged line in the saved answers is reported and ignored, so that answer is calculated again if a row needs it.
+- A symbolic link to the sheet is followed. Other hard links keep the old contents. A read-only sheet isn't replaced.
