@@ -58,6 +58,14 @@ pub fn Journal.save(edit self, entries: [Entry]) {
   // Nothing is used until it's on the disk.
   claim before Memory.learn(_, _) { io.Appender.sync returned _ }
 
+  // It learns these answers and no others, and forgets none.
+  claim every inputs, value in old @memory.answers { @memory.answers.get(inputs) == value }
+  claim every entry in entries {
+    if succeeds and entry is :answer(answer) and answer.command == @memory.command {
+      @memory.answers.has(answer.inputs)
+    }
+  }
+
   claim every inputs, _ in @memory.answers {
     (old @memory.answers).has(inputs)
       or any entry in entries { entry is :answer(answer) and answer.inputs == inputs }
