@@ -1,6 +1,7 @@
 // These tests run the real main on a simulated machine.
 import sim
 import tasks
+import unix
 import server/scenarios {
   CommandResult, power_loss, read_file, remove_file, run_command, start_command, wait, write_file,
 }
@@ -130,6 +131,22 @@ test "a failed row is reported, doesn't stop the others, and is tried once in ea
   })
 }
 
+test "--timeout limits each row, and a row that runs out of time is tried again" with scenarios {
+  with_rows("a,1, b,2,", () => {
+    report = lines([
+      `row 2: failed: "quote": it timed out`,
+      `row 3: failed: "quote": it timed out`,
+      "0 filled, 0 outdated, 2 failed",
+    ])
+    expect run_command("--timeout 19s {usual_arguments}")
+      == CommandResult { exit_code: 1, stdout: report }
+    expect_rows("a,1, b,2,")
+
+    expect run_command("--timeout 21s {usual_arguments}").exit_code == 0
+    expect_rows("a,1,a/1 b,2,b/2")
+  })
+}
+
 table Mistake | arguments: Str                               | message: Str {
   no_sheet    | "x.csv -c cost -i zip -- quote"              | "no such file"
   no_column   | "s.csv -c price -i zip -- quote"             | "no column named price"
@@ -229,18 +246,37 @@ test "of two runs at once, one does the work and the other is refused" with scen
   })
 }
 
-test "Ctrl-C writes in the answers so far, and the next run carries on" with scenarios {
+table Stop | signal: unix.SignalKind | exit_code: Int {
+  ctrl_c   | :int                    | 130
+  shutdown | :term                   | 143
+  hangup   | :hup                    | 129
+}
+
+test "a signal to stop writes in the answers so far, and the next run carries on" with scenarios {
   with_rows("a,1, b,2, c,3,", () => {
+    stop = each(Stop.all)
     process = start_command(usual_arguments)
     wait(25s)
-    process.signal(:int)
-    expect process.wait_for_exit(5s) == 130
+    process.signal(stop.signal)
+    expect process.wait_for_exit(5s) == stop.exit_code
     expect process.stdout()
       == lines([`row 2: filled: "a/1"`, "1 filled, 0 outdated, 0 failed, 2 waiting"])
     expect_rows("a,1,a/1 b,2, c,3,")
 
     expect fill().exit_code == 0
     expect asked() == ["a/1", "b/2", "b/2", "c/3"]
+  })
+}
+
+test "Ctrl-C ends the wait for a missing sheet" with scenarios {
+  with_rows("a,1,", () => {
+    process = start_command(usual_arguments)
+    wait(15s)
+    remove_file("s.csv")
+    wait(6s)
+    process.signal(:int)
+    expect process.wait_for_exit(1s) == 130
+    expect process.stderr().contains("no such file")
   })
 }
 

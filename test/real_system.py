@@ -7,8 +7,8 @@ import time
 from pathlib import Path
 
 
-def start(sheet, script):
-    arguments = [sheet, "-c", "out", "-i", "in", "--", "sh", "-c", script, "sh"]
+def start(sheet, script, *options):
+    arguments = [sheet, "-c", "out", "-i", "in", *options, "--", "sh", "-c", script, "sh"]
     return subprocess.Popen([os.environ["PROGRAM"], *arguments], stdout=subprocess.PIPE, text=True)
 
 
@@ -58,6 +58,18 @@ def stop_and_resume(stop, sheet_after_stop):
     assert Path("asked").read_text() == "a\nb\nb\n"
 
 
+def time_out():
+    sheet = Path("timeout.csv")
+    sheet.write_text("in,out\na,\n")
+
+    # The grandchild leaves the command's process group, so a signal to the group would miss it.
+    script = "echo half; setsid sleep 100 & echo $! > timeout.pid; wait"
+    report = finish(start(sheet, script, "--timeout", "3s"), 1)
+    assert report == 'row 2: failed: "sh": it timed out\n0 filled, 0 outdated, 1 failed\n'
+    assert sheet.read_text() == "in,out\na,\n"
+    wait_until(lambda: not is_running(int(Path("timeout.pid").read_text())))
+
+
 def slow_save_in_place():
     sheet = Path("slow.csv")
     with sheet.open("w") as client:
@@ -86,7 +98,12 @@ def as_many_rows_as_a_spreadsheet_holds():
     assert sheet.read_text() == "id,in,out\n" + filled
 
 
+# If the tests run under nohup, the program would inherit that, and rightly ignore a hangup.
+signal.signal(signal.SIGHUP, signal.SIG_DFL)
+
 stop_and_resume(signal.SIGKILL, "in,out\na,\nb,\nc,\n")
 stop_and_resume(signal.SIGTERM, "in,out\na,a!\nb,\nc,\n")
+stop_and_resume(signal.SIGHUP, "in,out\na,a!\nb,\nc,\n")
+time_out()
 slow_save_in_place()
 as_many_rows_as_a_spreadsheet_holds()
