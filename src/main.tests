@@ -1,4 +1,5 @@
 // These tests run the real main on a simulated machine.
+import exec { Script }
 import sim
 import tasks
 import unix
@@ -144,6 +145,20 @@ test "--timeout limits each row, and a row that runs out of time is tried again"
 
     expect run_command("--timeout 21s {usual_arguments}").exit_code == 0
     expect_rows("a,1,a/1 b,2,b/2")
+  })
+}
+
+test "what a command prints can't forge a line of the report or control the terminal"
+    with scenarios {
+  with_rows("a,1, b,2,", () => {
+    Exec.register_once("rude", Script { steps: [:stdout("5\nrow 9: \u{1b}[2J\u{9b}\n")] })
+    Exec.register_once("rude", Script { code: 1, steps: [:stderr("no\r\u{1b}[2K\u{9b}\u{202e}!")] })
+    report = lines([
+      "row 2: filled: \"5\\nrow 9: \\u001b[2J\u{fffd}\"",
+      "row 3: failed: the command exited with 1: no\u{fffd}\u{fffd}[2K\u{fffd}\u{fffd}!",
+      "1 filled, 0 outdated, 1 failed",
+    ])
+    expect run_command("s.csv -c cost -i zip -- rude").stdout == report
   })
 }
 

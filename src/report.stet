@@ -56,7 +56,9 @@ pub fn filled_line(fill: Fill) -> Text {
   line(fill.row_number, "filled: {json.quote(fill.answer)}")
 }
 
-// Cells and the command's errors mustn't be able to start a line or to control the terminal.
 fn line(row_number: Size, news: Str) -> Text {
+  // Cells and the command's errors can't start a line or control the terminal.
+  claim every byte in result.bytes { byte >= ' ' and byte != 127 }
+
   "row {row_number}: {printf.replace_control_chars(news)}"
 }
