@@ -20,8 +20,17 @@ pub Problem is Shown {
   }
 }
 
+// The file has been synced, and nothing has been added to it since.
+spec fn is_synced() -> Bool {
+  io.Appender.sync returned _ and after io.Appender.add returned _ { io.Appender.sync returned _ }
+}
+
 // Opens or creates the journal, and teaches `memory` all that's in it.
 pub fn Journal.open(path: Path, take memory: Memory) -> Journal {
+  // The last run may have been killed before its sync, and an answer that's put in the sheet has to
+  // be recognized there after a power cut.
+  claim if succeeds { is_synced() }
+
   var log = io.open_appender(path, wait: 0s) catch io.Error { reason: :busy, .. } {
     fail Problem.in_use
   }
@@ -47,8 +56,6 @@ pub fn Journal.open(path: Path, take memory: Memory) -> Journal {
     log.cut_to(start)
   }
 
-  // The last run may have been killed before its sync, and an answer that's put in the sheet has to
-  // be recognized there after a power cut.
   log.sync()
   Journal { log, memory }
 }
@@ -56,7 +63,11 @@ pub fn Journal.open(path: Path, take memory: Memory) -> Journal {
 // Returns once the entries would survive a power cut.
 pub fn Journal.save(edit self, entries: [Entry]) {
   // Nothing is used until it's on the disk.
-  claim before Memory.learn(_, _) { io.Appender.sync returned _ }
+  claim before Memory.learn(_, _) {
+    is_synced() and any io.Appender.add(_, added) returned _ { added == encode_all(entries).bytes }
+  }
+
+  claim @memory.command == old @memory.command
 
   // It learns these answers and no others, and forgets none.
   claim every inputs, value in old @memory.answers { @memory.answers.get(inputs) == value }
@@ -66,12 +77,12 @@ pub fn Journal.save(edit self, entries: [Entry]) {
     }
   }
 
-  claim every inputs, _ in @memory.answers {
+  claim every inputs, value in @memory.answers {
     (old @memory.answers).has(inputs)
-      or any entry in entries { entry is :answer(answer) and answer.inputs == inputs }
+      or any entry in entries { entry.is_answer(@memory.command, inputs, value) }
   }
 
-  @log.add(entries.map(encode).join(""))
+  @log.add(encode_all(entries))
   @log.sync()
   for entry in entries { @memory.learn(entry) }
 }
@@ -82,6 +93,8 @@ fn encode(entry: Entry) -> Text {
   body = json.encode(entry)
   "{checksum(body)} {body}\n"
 }
+
+fn encode_all(entries: [Entry]) -> Text { entries.map(encode).join("") }
 
 // Returns none for a damaged line.
 fn decode(line: [u8], line_number: Int) -> Entry? {

@@ -24,6 +24,14 @@ test "any answer is there after a power cut" (input: Text, value: Text) {
   expect saved_answers() == ["{input}={value}"]
 }
 
+test "an answer that a killed run never synced is durable once it's loaded" {
+  line = encode(entry_for("a", "1"))
+  io.open_to_write("answers").add(line.bytes[..each(line.size - 1, line.size)])
+  expect saved_answers() == ["a=1"]
+  Disk.restart(each(0..3))
+  expect saved_answers() == ["a=1"]
+}
+
 test "a line that was cut short anywhere doesn't spoil the next" {
   line = encode(entry_for("b", "22"))
   kept = each(0..line.size)

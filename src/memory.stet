@@ -16,6 +16,14 @@ pub Entry is Json {
   tag = :member("type")
 }
 
+// Whether the entry says that this command gave this value for these inputs.
+pub spec fn Entry.is_answer(self, command: [Text], inputs: [Text], value: Str) -> Bool {
+  self is :answer(answer)
+    and answer.command == command
+    and answer.inputs == inputs
+    and answer.value == value
+}
+
 // What's known to a run that fills `column` by running `command`.
 pub type Memory {
   pub readonly command: List<Text>,
@@ -39,11 +47,7 @@ pub fn Memory.learn(edit self, entry: Entry) {
 
   // An answer is only learned for the command and the inputs that produced it, and then always is.
   claim every inputs, value in @answers {
-    (old @answers).has(inputs)
-      or (entry is :answer(answer)
-        and answer.command == @command
-        and answer.inputs == inputs
-        and answer.value == value)
+    (old @answers).has(inputs) or entry.is_answer(@command, inputs, value)
   }
 
   claim if entry is :answer(answer) and answer.command == @command { @answers.has(answer.inputs) }
