@@ -10,6 +10,17 @@ pub type Outcome = answered(Text) | failed(reason: Text) | interrupted
 
 // Each input is one more argument. No shell reads them, so a client's cell can't run anything.
 pub fn ask(words: Words, inputs: Inputs, timeout: Duration) -> Outcome {
+  // The program is run once at most, with just these arguments and this time limit.
+  claim never uses programs except [exec.run]
+  claim exec.run.calls.size <= 1
+  claim before exec.run(command, _, limit, _, input, _) {
+    has_words(command, words, inputs) and limit == timeout and input is none
+  }
+
+  claim if result is :answered(answer) {
+    any exec.run returned ran { gave_answer(ran, answer) }
+  }
+
   if inputs.any(input => input.has(0)) { return :failed("an input has a NUL character in it") }
 
   arguments = copy words[1..] + inputs.map(input => system.decode_file_name(input))
@@ -24,9 +35,33 @@ pub fn ask(words: Words, inputs: Inputs, timeout: Duration) -> Outcome {
   outcome_of(ran)
 }
 
+// A command that exec has rejected has no words, and never starts.
+spec fn has_words(command: exec.Command, words: [Text], inputs: [Text]) -> Bool {
+  given = exec.argv_of(command)
+  given.is_empty()
+    or given == words.map(word => word.bytes) + inputs.map(input => system.escaped_name(input))
+}
+
+// The command succeeded, and printed this answer followed by nothing but line endings.
+spec fn gave_answer(ran: exec.RunResult, answer: Str) -> Bool {
+  ran.status == :exited(0)
+    and ran.complete
+    and answer != ""
+    and is_without_line_endings(answer, ran.unchecked_output)
+}
+
+spec fn is_without_line_endings(kept: [u8], whole: [u8]) -> Bool {
+  whole.starts_with(kept) and not kept.ends_with("\n") and every at in kept.size..whole.size {
+    whole[at] == '\n' or (whole[at] == '\r' and whole.get(at + 1) == '\n')
+  }
+}
+
 fn outcome_of(ran: exec.RunResult) -> Outcome {
-  claim if result is :answered(answer) {
-    ran.status == :exited(0) and ran.complete and answer != ""
+  claim if result is :answered(answer) { gave_answer(ran, answer) }
+
+  // A command that succeeds isn't refused if it printed any text.
+  claim if ran.status == :exited(0) and ran.complete and is_utf8(ran.unchecked_output) {
+    result is :answered(_) or every byte in ran.unchecked_output { byte is '\r' | '\n' }
   }
 
   output = ran.output_if_ok() else return :failed(describe_failure(ran))
@@ -38,6 +73,8 @@ fn outcome_of(ran: exec.RunResult) -> Outcome {
 }
 
 fn without_line_endings(text: Str) -> Str {
+  claim is_without_line_endings(result, text)
+
   var rest = text
   while rest.strip_suffix("\n") is some(line) { rest = line.trim_suffix("\r") }
   rest

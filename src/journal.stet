@@ -3,7 +3,7 @@
 import crc
 import io
 import json
-import ./memory { Entry, Memory }
+import ./memory { Answer, Entry, Memory }
 
 // An open journal. It holds a lock on the file, so only one run at a time can have it.
 pub type Journal { log: io.Appender, pub readonly memory: Memory }
@@ -20,6 +20,36 @@ pub Problem is Shown {
   }
 }
 
+// The line's checksum is right, and its JSON stands for this entry.
+spec fn records(line: [u8], entry: Entry) -> Bool {
+  (sum, some(body)) = line.cut(' ') else return false
+  text = json.unmarked(body)
+  sum == Int(crc.crc32_of(0, body)).hex(8).bytes
+    and is_utf8(text)
+    and json.means_as_saved(text, entry)
+}
+
+// The memory has an answer wherever these lines have one from its command, and has no others.
+spec fn has_answers_of(memory: Memory, lines: [[u8]]) -> Bool {
+  misses_none = every line in lines {
+    every answer: Answer {
+      if records(line, :answer(answer)) and answer.command == memory.command {
+        memory.answers.has(answer.inputs)
+      }
+    }
+  }
+
+  invents_none = every inputs, value in memory.answers {
+    any line in lines {
+      any entry: Entry {
+        records(line, entry) and entry.is_answer(memory.command, inputs, value)
+      }
+    }
+  }
+
+  misses_none and invents_none
+}
+
 // The file has been synced, and nothing has been added to it since.
 spec fn is_synced() -> Bool {
   io.Appender.sync returned _ and after io.Appender.add returned _ { io.Appender.sync returned _ }
@@ -27,6 +57,12 @@ spec fn is_synced() -> Bool {
 
 // Opens or creates the journal, and teaches `memory` all that's in it.
 pub fn Journal.open(path: Path, take memory: Memory) -> Journal {
+  proved require memory.answers.is_empty()
+  claim if succeeds {
+    result.memory.command == old memory.command
+      and any io.File.read_all returned saved { has_answers_of(result.memory, saved.parts('\n')) }
+  }
+
   // The last run may have been killed before its sync, and an answer that's put in the sheet has to
   // be recognized there after a power cut.
   claim if succeeds { is_synced() }
@@ -36,28 +72,33 @@ pub fn Journal.open(path: Path, take memory: Memory) -> Journal {
   }
 
   saved = log.file.read_all()
-  var start: Size = 0, line_number = 1
-  while saved[start..].find('\n') is some(size) {
-    if decode(saved[start..start + size], line_number) is some(entry) {
-      memory.learn(entry)
-    } else {
-      Log.line("sheetfill: line {line_number} of {path} is damaged, and is ignored")
-    }
-
-    start += size + 1
-    line_number += 1
-  }
+  load(saved, edit memory, path)
 
   // A crash may have left part of a line, or all of it but the line feed.
-  if decode(saved[start..], line_number) is some(entry) {
-    memory.learn(entry)
-    log.add("\n")
-  } else {
-    log.cut_to(start)
-  }
+  last_start = if saved.find_last('\n') is some(at) { at + 1 } else { 0 }
+  if intact_body(saved[last_start..]) is none { log.cut_to(last_start) } else { log.add("\n") }
 
   log.sync()
   Journal { log, memory }
+}
+
+fn load(saved: [u8], edit memory: Memory, path: Path) {
+  proved require memory.answers.is_empty()
+  claim memory.command == old memory.command
+  claim if succeeds { has_answers_of(memory, saved.parts('\n')) }
+
+  lines = saved.split('\n').list()
+  for index, line in lines {
+    invariant memory.command == old memory.command
+    invariant has_answers_of(memory, lines[..index])
+
+    decoded = decode(line) catch _ { fail Problem.unknown_entry(index + 1) }
+    if decoded is some(entry) {
+      memory.learn(entry)
+    } else if index < lines.size - 1 {
+      Log.line("sheetfill: line {index + 1} of {path} is damaged, and is ignored")
+    }
+  }
 }
 
 // Returns once the entries would survive a power cut.
@@ -90,6 +131,11 @@ pub fn Journal.save(edit self, entries: [Entry]) {
 fn checksum(body: [u8]) -> Text { Int(crc.crc32(0, body)).hex(8) }
 
 fn encode(entry: Entry) -> Text {
+  // Whatever the entry holds, it takes one line, which reads back as the same entry.
+  claim result.bytes.strip_suffix("\n") is some(line)
+    and not line.has('\n')
+    and records(line, entry)
+
   body = json.encode(entry)
   "{checksum(body)} {body}\n"
 }
@@ -97,8 +143,16 @@ fn encode(entry: Entry) -> Text {
 fn encode_all(entries: [Entry]) -> Text { entries.map(encode).join("") }
 
 // Returns none for a damaged line.
-fn decode(line: [u8], line_number: Int) -> Entry? {
+fn decode(line: [u8]) -> Entry? {
+  claim if succeeds and result is some(entry) { records(line, entry) }
+  claim every entry: Entry {
+    if records(line, entry) { succeeds and result == entry }
+  }
+
+  json.decode_saved<Entry>(try intact_body(line))
+}
+
+fn intact_body(line: [u8]) -> [u8]? {
   (sum, some(body)) = line.cut(' ') else return none
-  if sum != checksum(body).bytes { return none }
-  json.decode_saved<Entry>(body) catch _ { fail Problem.unknown_entry(line_number) }
+  if sum == checksum(body).bytes { body } else { none }
 }

@@ -24,6 +24,15 @@ test "any answer is there after a power cut" (input: Text, value: Text) {
   expect saved_answers() == ["{input}={value}"]
 }
 
+test "entries that are saved together all read back" {
+  {
+    var journal = reopen()
+    journal.save([entry_for("a", "1"), entry_for("b", "2")])
+  }
+
+  expect saved_answers() == ["a=1", "b=2"]
+}
+
 test "an answer that a killed run never synced is durable once it's loaded" {
   line = encode(entry_for("a", "1"))
   io.open_to_write("answers").add(line.bytes[..each(line.size - 1, line.size)])

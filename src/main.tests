@@ -162,6 +162,19 @@ test "what a command prints can't forge a line of the report or control the term
   })
 }
 
+test "a damaged answer is reported and asked for again, but a torn end isn't reported"
+    with scenarios {
+  with_rows("a,1, b,2,", () => {
+    expect fill().exit_code == 0
+    saved = read_file("s.csv.fill/answers") else panic("the run saved its answers")
+    write_file("s.csv.fill/answers", "{saved.replace("b/2", "b/3")}torn")
+    save_rows("a,1, b,2,")
+    expect fill().stderr == "sheetfill: line 2 of s.csv.fill/answers is damaged, and is ignored\n"
+    expect_rows("a,1,a/1 b,2,b/2")
+    expect asked() == ["a/1", "b/2", "b/2"]
+  })
+}
+
 table Mistake | arguments: Str                               | message: Str {
   no_sheet    | "x.csv -c cost -i zip -- quote"              | "no such file"
   no_column   | "s.csv -c price -i zip -- quote"             | "no column named price"
