@@ -49,6 +49,28 @@ fn read_whole(path: Path) -> List<u8> {
 // Puts `filled` in place of `original`, or fails with `changed` if the sheet no longer holds that.
 // Only one run at a time may call this or `recover`.
 pub fn SheetFile.replace(self, original: [u8], filled: [u8]) {
+  claim before io.remove(removed, _) { removed == @draft() or @is_safe_to_remove(removed) }
+  claim before SheetFile.swap_in(_, versions, _, _) {
+    versions.original == digest(original) and versions.filled == digest(filled)
+  }
+
+  // Nothing but `filled` is written, and never in place.
+  claim before io.stage(_, data, at, durable) { data == filled and at == @draft() and durable }
+  claim never uses files except [
+    files.read,
+    FileInfo.check_access,
+    io.is_open_for_writing,
+    io.stage,
+    io.rename_new,
+    io.swap,
+    io.rename,
+    io.sync_parent,
+    io.remove,
+  ]
+
+  // A rename can't be undone, so the sheet has to have been compared.
+  claim before io.rename(_, _, _) { last read_whole(@path) returned seen and seen == original }
+
   // A swap only needs the folder to be writable, so it would go around a read-only sheet.
   if FileInfo.check_access(@path, :write) is :failed(reason) { fail io.error(@path, reason) }
 
@@ -81,7 +103,24 @@ fn SheetFile.spare(self, versions: Versions) -> Path {
   "{@folder}/{name}"
 }
 
+// When the file was last read, it held nothing new of the client's.
+spec fn is_one_of(spare: Path, versions: Versions) -> Bool {
+  last digest_of(spare) returned some(held)
+    and (held == versions.original or held == versions.filled)
+}
+
+// Since any swap, the spare has been read, and the sheet's name has been synced.
+spec fn SheetFile.is_safe_to_remove(self, spare: Path) -> Bool {
+  digest_of(spare) returned some(_)
+    and io.sync_parent(@path) returned _
+    and after io.swap returned true {
+      digest_of(spare) returned some(_) and io.sync_parent(@path) returned _
+    }
+}
+
 fn SheetFile.swap_in(self, versions: Versions, original: [u8], filled: [u8]) {
+  claim before io.remove(removed, _) { is_one_of(removed, versions) }
+
   // A spare that was only partly written would pass for a client's save, so it starts as a draft.
   spare = @spare(versions)
   io.stage(@path, filled, at: @draft())
@@ -99,6 +138,8 @@ fn SheetFile.swap_in(self, versions: Versions, original: [u8], filled: [u8]) {
 
 // Clears up after a `replace` that failed or was killed.
 pub fn SheetFile.recover(self) {
+  claim before io.remove(removed, _) { removed == @draft() or @is_safe_to_remove(removed) }
+
   io.remove(@draft())
   for name in io.list_names(@folder) {
     digests = name.strip_prefix(spare_prefix) else continue
@@ -109,6 +150,8 @@ pub fn SheetFile.recover(self) {
 
 // Gets rid of a spare file, without losing a save of the client's that's in it.
 fn SheetFile.settle(self, versions: Versions) {
+  claim before io.remove(removed, _) { is_one_of(removed, versions) }
+
   spare = @spare(versions)
   held = digest_of(spare)
   if held == versions.original or held == versions.filled { return @discard(spare) }

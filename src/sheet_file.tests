@@ -74,3 +74,115 @@ test "if the client has saved again since, both of their versions are kept" {
   expect io.read_text("s.csv.conflict-1.csv") == "an earlier conflict"
   expect io.read_text("s.csv.conflict-2.csv") == "edited"
 }
+
+const most_changes = 20
+
+test "a power cut leaves one whole version, which is the new one once `replace` has returned" {
+  Fs.supports_swaps = each(true, false)
+  file = sheet_holding("old")
+  changes = each(0..=most_changes)
+  Disk.power_loss_after = changes
+  has_returned = {
+    file.replace("old", "new")
+    true
+  } catch _ {
+    false
+  }
+
+  expect has_returned or changes < most_changes  // So no change was left out.
+
+  Disk.restart(each(0..10))
+  file.recover()
+  expect_only(if has_returned or io.read_text("s.csv") == "new" { "new" } else { "old" })
+}
+
+// Saves the next of its versions just before each swap, when it's too late to compare the sheet.
+type HastyClient { versions: List<Text>, swaps: Int = 0 }
+
+HastyClient is FileControl {
+  forward reopen,
+    check_write_access_in,
+    open_append,
+    append,
+    set_crash_log,
+    set_crash_file,
+    make_pipe_in,
+    remove_in,
+    remove_folder_in,
+    rename_new_in,
+    link_in,
+    symlink_in,
+    any_link_in,
+    chmod_in,
+    chown_in,
+    set_times_in,
+    flock,
+    sync_filesystem,
+    send_to_drive,
+    set_attribute,
+    clone_file
+
+  fn swap_in(
+    edit self,
+    from_folder: system.OpenFile,
+    from: [u8],
+    to_folder: system.OpenFile,
+    to: [u8],
+  ) -> FileControl.swap_in {
+    if @versions.get(@swaps) is some(version) { Fs.write_file("s.csv", version) }
+    @swaps += 1
+    FileControl.swap_in(from_folder, from, to_folder, to)
+  }
+}
+
+test "a save in the instant of the swap is put back" {
+  file = sheet_holding("old")
+  with FileControl = HastyClient { versions: ["edited"] } {
+    expect file.replace("old", "new") fails io.Error { reason: :changed, .. }
+  }
+
+  expect_only("edited")
+}
+
+test "a second save, in the instant that the first is put back, is kept beside it" {
+  file = sheet_holding("old")
+  with FileControl = HastyClient { versions: ["edited", "edited again"] } {
+    expect file.replace("old", "new") fails Conflict { kept_as: "./s.csv.conflict-1.csv" }
+  }
+
+  expect_only("edited")
+  expect io.read_text("s.csv.conflict-1.csv") == "edited again"
+}
+
+// Returns whether the client saved, which they don't if `replace` fails before its swap.
+fn replace_during_saves(file: SheetFile, versions: [Text]) -> Bool {
+  var client = HastyClient { versions }
+  with FileControl = edit client { expect file.replace("old", "new") fails _ }
+  client.swaps >= versions.size
+}
+
+const most_calls = 200
+
+test "a save in the instant of the swap outlasts a failure of any call" {
+  file = sheet_holding("old")
+  calls = each(0..=most_calls)
+  Fs.failing_calls = [calls]
+  has_saved = replace_during_saves(file, ["edited"])
+  expect not Fs.failing_calls.is_empty() or calls < most_calls  // So no call was left out.
+
+  Fs.failing_calls = []
+  file.recover()
+  expect_only(if has_saved { "edited" } else { "old" })
+}
+
+test "a save in the instant of the swap outlasts a power cut at any point" {
+  file = sheet_holding("old")
+  changes = each(0..=most_changes)
+  Disk.power_loss_after = changes
+  has_saved = replace_during_saves(file, ["edited"])
+  expect Disk.power_loss_after > 0 or changes < most_changes  // So no change was left out.
+
+  Disk.restart(each(0..10))
+  file.recover()
+  expect_only(if has_saved { "edited" } else { "old" })
+}
