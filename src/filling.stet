@@ -32,6 +32,11 @@ type Run {
 pub fn fill(path: Path, take job: Job) -> Report {
   claim never uses programs except [Run.ask]
 
+  // A conflict ends the run. Nothing more is asked or written.
+  claim if succeeds { SheetFile.recover never failed Conflict }
+  claim before command.ask(_, _, _) { SheetFile.recover never failed Conflict }
+  claim before SheetFile.replace(_, _, _) { SheetFile.recover never failed Conflict }
+
   file = SheetFile.open(path)
   journal = Journal.open("{file.folder}/answers", Memory.new(job.command, job.columns.target))
   var run = Run { job, file, journal }
@@ -51,6 +56,8 @@ pub fn fill(path: Path, take job: Job) -> Report {
 fn Run.has_work(self) -> Bool { not tasks.is_canceled() and not @questions().is_empty() }
 
 fn Run.questions(self) -> Set<Inputs> {
+  claim every inputs in result { not @journal.memory.answers.has(inputs) }
+
   var questions = matching.questions(@rows, @journal.memory)
   questions.retain(inputs => not @failures.has(inputs))
   questions
@@ -58,7 +65,10 @@ fn Run.questions(self) -> Set<Inputs> {
 
 fn Run.ask_for_a_round(edit self) {
   deadline = Clock.monotonic() + round_length
-  for inputs in @questions() {
+  questions = @questions()
+  for inputs in questions {
+    invariant every known, _ in @journal.memory.answers { not _rest.has(known) }
+
     @ask(inputs)
     if tasks.is_canceled() or Clock.monotonic() >= deadline { return }
   }
@@ -93,6 +103,8 @@ fn Run.ask(edit self, inputs: Inputs) {
 
 // Reads the sheet afresh, and writes in every saved answer that it's missing.
 fn Run.update_sheet(edit self) {
+  claim (SheetFile.recover never failed Conflict) or fails Conflict
+
   deadline = Clock.monotonic() + patience
   loop {
     // Some editors move the old file away before they write the new one, so it may be missing.

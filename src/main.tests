@@ -220,6 +220,23 @@ test "a sheet that's broken for a while doesn't stop the work" with scenarios {
   })
 }
 
+test "a conflict stops a run that still has work to do" with scenarios {
+  with_rows("a,1, b,2, c,3,", () => {
+    process = start_command(usual_arguments)
+    wait(25s)
+
+    // This stands for a save that was swapped out, while the sheet holds a later one.
+    write_file("s.csv.fill/spare-0-1", "their other version")
+    expect process.wait_for_exit(1h) == 2
+    expect process.stderr()
+      == "sheetfill: the sheet was saved twice while it was being replaced, "
+        + "so compare it with ./s.csv.conflict-1.csv\n"
+    expect read_file("s.csv.conflict-1.csv") == "their other version"
+    expect_rows("a,1, b,2, c,3,")
+    expect asked() == ["a/1", "b/2"]
+  })
+}
+
 test "a sheet that's missing for a moment is waited for" with scenarios {
   with_rows("a,1,", () => {
     process = start_command(usual_arguments)

@@ -174,9 +174,14 @@ fn SheetFile.keep_beside(self, spare: Path) -> Path {
   var number = 1
   loop {
     kept: Path = "{@path}.conflict-{number}.csv"
-    io.rename_new(spare, kept) catch io.Error { reason: :exists, .. } {
-      number += 1
-      continue
+    io.rename_new(spare, kept) catch e {
+      if e.reason is :exists {
+        number += 1
+        continue
+      }
+
+      // If it moved and only its sync failed, no later `recover` could report the conflict.
+      if io.exists(spare) { fail e }
     }
 
     return kept

@@ -175,6 +175,24 @@ test "a save in the instant of the swap outlasts a failure of any call" {
   expect_only(if has_saved { "edited" } else { "old" })
 }
 
+test "a conflict is reported once, whichever call fails" {
+  file = crashed("edited again", spare: "edited")
+  calls = each(0..=most_calls)
+  Fs.failing_calls = [calls]
+  at_first = finds_conflict(file)
+  expect not Fs.failing_calls.is_empty() or calls < most_calls  // So no call was left out.
+
+  Fs.failing_calls = []
+  expect finds_conflict(file) == not at_first
+  expect_only("edited again")
+  expect io.read_text("s.csv.conflict-1.csv") == "edited"
+}
+
+fn finds_conflict(file: SheetFile) -> Bool {
+  file.recover() catch e { return e is Conflict(_) }
+  false
+}
+
 test "a save in the instant of the swap outlasts a power cut at any point" {
   file = sheet_holding("old")
   changes = each(0..=most_changes)
