@@ -1,5 +1,6 @@
 // Reads the rows of a comma-separated sheet, and writes answers into its text.
 import csv
+import ./sheet_text { cell, grid, position }
 
 // The headings of the column to fill, and of the columns that the command is given.
 pub data Columns { target: Text, inputs: List<Text> }
@@ -16,7 +17,31 @@ pub data Row {
 
 pub data Fill { row_number: Size, answer: Text }
 
-pub type Sheet { text: Str, target: Size, pub readonly rows: List<Row> }
+pub type Sheet { pub readonly text: Str, pub readonly target: Size, pub readonly rows: List<Row> }
+  claim has_unique_numbers(@rows)
+
+pub spec fn has_unique_numbers(rows: [Row]) -> Bool {
+  every later in 0..rows.size {
+    every earlier in 0..later { rows[earlier].number < rows[later].number }
+  }
+}
+
+// The row has the cells that are under the chosen headings.
+pub spec fn Row.describes(self, cells: [List<u8>], header: [List<u8>], columns: Columns) -> Bool {
+  @cell.bytes == cell(cells, position(header, columns.target))
+    and @inputs.size == columns.inputs.size
+    and @has_extra_cells == (cells.size > header.size)
+    and every at, name in columns.inputs {
+      @inputs[at].bytes == cell(cells, position(header, name))
+    }
+}
+
+// These are all the rows below the text's header, in order.
+pub spec fn are_rows_of(rows: [Row], text: [u8], columns: Columns) -> Bool {
+  all = grid(text)
+  all.size == rows.size + 1
+    and every at, row in rows { row.describes(all[at + 1], all[0], columns) }
+}
 
 pub type Problem = not_utf8 | not_csv(csv.ParseError) | no_column(Text) | repeated_column(Text)
 
@@ -32,6 +57,12 @@ pub Problem is Shown {
 }
 
 pub fn Sheet.parse(bytes: [u8], columns: Columns) -> Sheet {
+  claim if succeeds {
+    result.text.bytes == bytes
+      and are_rows_of(result.rows, bytes, columns)
+      and result.target == position(grid(bytes)[0], columns.target)
+  }
+
   text = bytes.utf8() else fail Problem.not_utf8
   var reader = csv.reader(text, ',')
   header: List<Text> = if next_row(edit reader) { reader.row } else { [] }
@@ -40,6 +71,17 @@ pub fn Sheet.parse(bytes: [u8], columns: Columns) -> Sheet {
 
   var rows = List<Row>()
   while next_row(edit reader) {
+    invariant reader.separator_byte() == ',' and not reader.is_exact()
+    invariant rows.size < grid(bytes).size
+      and grid(bytes)[rows.size + 1..] == csv.table_of(reader.remaining(), ',')
+    invariant every at, row in rows { row.describes(grid(bytes)[at + 1], grid(bytes)[0], columns) }
+    invariant has_unique_numbers(rows)
+
+    // A fill names its row by number, and the csv package makes no claim about those.
+    if rows.last() is some(above) and above.number >= reader.row_number {
+      panic("each row has a higher number than the one above it")
+    }
+
     cells = reader.row
     rows.push(Row {
       number: reader.row_number,
@@ -58,6 +100,9 @@ fn next_row(edit reader: csv.Reader) -> Bool {
 
 fn find_column(header: [Text], name: Str) -> Size {
   claim if succeeds { result < header.size and header[result] == name }
+  claim if succeeds {
+    every at in 0..result { header[at] != name }
+  }
 
   if header.count(heading => heading == name) > 1 { fail Problem.repeated_column(name) }
   header.find_where(heading => heading == name) else fail Problem.no_column(name)

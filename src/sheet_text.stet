@@ -1,0 +1,17 @@
+// What a sheet's bytes mean, for claims. It rests on the csv package's definition of the format,
+// and shares no code with the sheet module that it describes.
+import csv
+
+// The cells of each row, starting with the header.
+pub spec fn grid(text: [u8]) -> List<List<List<u8>>> {
+  csv.table_of(csv.without_bom(text, true), ',')
+}
+
+pub spec fn cell(cells: [List<u8>], column: Int) -> List<u8> {
+  if 0 <= column < cells.size { cells[column] } else { [] }
+}
+
+// The position of the column with this heading.
+pub spec fn position(header: [List<u8>], name: [u8]) -> Int {
+  header.find_where(heading => heading == name) else header.size
+}
