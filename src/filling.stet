@@ -26,11 +26,23 @@ type Run {
   failures: Map<Inputs, Text> = Map(),  // These aren't saved, so the next run tries them again.
   filled_count: Int = 0,
 }
+  claim @journal.memory.command == @job.command
 
 // Fills the column, and prints a report. If the task is canceled, it stops the command, but still
 // writes in the answers that it has and reports.
 pub fn fill(path: Path, take job: Job) -> Report {
   claim never uses programs except [Run.ask]
+  claim never uses SheetFile.replace except [Run.try_to_update_sheet]
+  claim never uses Journal.save except [Run.ask, Run.try_to_update_sheet]
+  claim never uses files except [
+    SheetFile.open,
+    SheetFile.read,
+    SheetFile.replace,
+    SheetFile.recover,
+    Journal.open,
+    Journal.save,
+    command.ask,
+  ]
 
   // A conflict ends the run. Nothing more is asked or written.
   claim if succeeds { SheetFile.recover never failed Conflict }
@@ -120,6 +132,23 @@ fn Run.update_sheet(edit self) {
 }
 
 fn Run.try_to_update_sheet(edit self) {
+  // What's written is the sheet that was just read, with the saved answers in the right rows.
+  claim before SheetFile.replace(_, original, filled) {
+    last SheetFile.read returned seen
+      and seen == original
+      and matching.is_rightly_filled(
+        original,
+        filled,
+        old @job.columns,
+        old @journal.memory.answers,
+      )
+  }
+
+  // Nothing in the sheet is ever saved as an answer.
+  claim before Journal.save(_, entries) {
+    every entry in entries { entry is :typed(_) }
+  }
+
   @file.recover()
   original = @file.read()
   current = Sheet.parse(original, @job.columns)
@@ -127,7 +156,11 @@ fn Run.try_to_update_sheet(edit self) {
   if not typed.is_empty() { @journal.save(typed.map(cell => Entry.typed(cell))) }
 
   fills = matching.fills(current.rows, @journal.memory)
-  if not fills.is_empty() { @file.replace(original, current.text_with(fills)) }
+  if not fills.is_empty() {
+    filled = current.text_with(fills)
+    proof matching.fills_reach_their_rows(current, @job.columns, @journal.memory, filled)
+    @file.replace(original, filled)
+  }
 
   for done in fills { Console.print(report.filled_line(done)) }
   @filled_count += fills.size

@@ -1,6 +1,7 @@
 // Matches saved answers to the rows as they now stand. A row's position plays no part in that.
 import ./memory { Memory, TypedCell }
-import ./sheet { Fill, Inputs, Row }
+import ./sheet { Columns, Fill, Inputs, Row, Sheet }
+import ./sheet_text { cell, grid, is_filled, position }
 
 pub type Status =
   | fillable(Text)  // Its cell is empty, and this answer is saved for its inputs.
@@ -36,7 +37,7 @@ pub fn fills(rows: [Row], memory: Memory) -> List<Fill> {
   claim every fill in result {
     any row in rows {
       row.number == fill.row_number
-        and row.cell == ""
+        and needs_answer(row)
         and memory.answers.get(row.inputs) == fill.answer
     }
   }
@@ -73,4 +74,54 @@ pub fn newly_typed(rows: [Row], memory: Memory) -> List<TypedCell> {
   rows
     .filter(row => status(row, memory) is :typed and not memory.was_typed(row.inputs, row.cell))
     .map(row => TypedCell { column: memory.column, inputs: row.inputs, value: row.cell })
+}
+
+// `filled` is `original` with each saved answer in the empty cells of the rows that have exactly
+// its inputs, and with no other change to any cell.
+pub spec fn is_rightly_filled(
+  original: [u8],
+  filled: [u8],
+  columns: Columns,
+  answers: Map<Inputs, Text>,
+) -> Bool {
+  before = grid(original)
+  after = grid(filled)
+  0 < before.size == after.size and after[0] == before[0] and every at in 1..before.size {
+    is_row_right(before[0], before[at], after[at], columns, answers)
+  }
+}
+
+spec fn is_row_right(
+  header: [List<u8>],
+  before: [List<u8>],
+  after: [List<u8>],
+  columns: Columns,
+  answers: Map<Inputs, Text>,
+) -> Bool {
+  target = position(header, columns.target)
+  inputs = columns.inputs.map(name => cell(before, position(header, name)))
+  is_due = cell(before, target).is_empty()
+    and before.size <= header.size
+    and (any input in inputs { not input.is_empty() })
+    and (any asked, _ in answers { asked == inputs })
+
+  if is_due {
+    any asked, answer in answers { asked == inputs and is_filled(before, after, target, answer) }
+  } else {
+    after == before
+  }
+}
+
+// Since no two rows share a number, a fill can only reach the row that it was chosen for.
+pub proof fn fills_reach_their_rows(
+  current: Sheet,
+  columns: Columns,
+  memory: Memory,
+  filled: [u8],
+) {
+  require sheet.are_rows_of(current.rows, current.text, columns)
+  require current.target == position(grid(current.text)[0], columns.target)
+  require fills(current.rows, memory) returns _
+  require current.becomes(filled, fills(current.rows, memory))
+  claim is_rightly_filled(current.text, filled, columns, memory.answers)
 }

@@ -1,6 +1,6 @@
 // Reads the rows of a comma-separated sheet, and writes answers into its text.
 import csv
-import ./sheet_text { cell, grid, position }
+import ./sheet_text { cell, grid, is_filled, position }
 
 // The headings of the column to fill, and of the columns that the command is given.
 pub data Columns { target: Text, inputs: List<Text> }
@@ -18,7 +18,7 @@ pub data Row {
 pub data Fill { row_number: Size, answer: Text }
 
 pub type Sheet { pub readonly text: Str, pub readonly target: Size, pub readonly rows: List<Row> }
-  claim has_unique_numbers(@rows)
+  claim has_unique_numbers(@rows), grid(@text).size == @rows.size + 1
 
 pub spec fn has_unique_numbers(rows: [Row]) -> Bool {
   every later in 0..rows.size {
@@ -71,9 +71,7 @@ pub fn Sheet.parse(bytes: [u8], columns: Columns) -> Sheet {
 
   var rows = List<Row>()
   while next_row(edit reader) {
-    invariant reader.separator_byte() == ',' and not reader.is_exact()
-    invariant rows.size < grid(bytes).size
-      and grid(bytes)[rows.size + 1..] == csv.table_of(reader.remaining(), ',')
+    invariant is_at(reader, bytes, rows.size + 1)
     invariant every at, row in rows { row.describes(grid(bytes)[at + 1], grid(bytes)[0], columns) }
     invariant has_unique_numbers(rows)
 
@@ -111,8 +109,35 @@ fn find_column(header: [Text], name: Str) -> Size {
 // Some programs leave off the empty cells at the end of a row.
 fn cell_at(cells: [Text], column: Size) -> Text { cells.get(column) else "" }
 
+// `filled` has this sheet's header and rows, in order, and differs by exactly these fills.
+pub spec fn Sheet.becomes(self, filled: [u8], fills: [Fill]) -> Bool {
+  before = grid(@text)
+  after = grid(filled)
+  before.size == after.size == @rows.size + 1
+    and after[0] == before[0]
+    and every at, row in @rows { @row_becomes(row, before[at + 1], after[at + 1], fills) }
+}
+
+spec fn Sheet.row_becomes(
+  self,
+  row: Row,
+  before: [List<u8>],
+  after: [List<u8>],
+  fills: [Fill],
+) -> Bool {
+  if any fill in fills { fill.row_number == row.number } {
+    any fill in fills {
+      fill.row_number == row.number and is_filled(before, after, @target, fill.answer)
+    }
+  } else {
+    after == before
+  }
+}
+
 // Returns the sheet's text with these answers in it, and everything else as it was written.
 pub fn Sheet.text_with(self, fills: [Fill]) -> Text {
+  claim @becomes(result, fills)
+
   changes = fills.map(fill => csv.Change.set(fill.row_number, @target, fill.answer))
   filled = csv.with_changes(@text, csv.Writer.for_programs(','), changes) catch _ {
     panic("the sheet has been parsed, and the fills are for its rows")
@@ -124,22 +149,48 @@ pub fn Sheet.text_with(self, fills: [Fill]) -> Text {
 
 // Reads the new text back, so that a slip in writing it can't reach a client's file.
 fn Sheet.differs_only_by(self, fills: [Fill], filled: Str) -> Bool {
+  claim if result { @becomes(filled, fills) }
+
   answers = Map.of(fills, fill => (fill.row_number, fill.answer))
   var before = csv.reader(@text, ','), after = csv.reader(filled, ',')
   {
-    while before.next() {
-      var expected = copy before.row
-      if answers.get(before.row_number) is some(answer) {
-        expected.grow_to(@target + 1, "")
-        if expected[@target] != "" { return false }
-        expected[@target] = answer
+    if not (before.next() and after.next() and after.row == before.row) { return false }
+    for index, row in @rows {
+      invariant is_at(before, @text, index + 1) and is_at(after, filled, index + 1)
+      invariant every at in 0..index {
+        @row_becomes(@rows[at], grid(@text)[at + 1], grid(filled)[at + 1], fills)
       }
 
-      if not after.next() or after.row != expected { return false }
+      if not (before.next() and after.next()) { return false }
+      prove before.row == grid(@text)[index + 1] and after.row == grid(filled)[index + 1]
+      is_right = match answers.get(row.number) {
+        some(answer) => gains_only(before.row, after.row, @target, answer)
+        none => after.row == before.row
+      }
+
+      if not is_right { return false }
     }
 
     not after.next()
   } catch _ {
     false
   }
+}
+
+fn gains_only(before: [Text], after: [Text], column: Size, answer: Str) -> Bool {
+  claim if result { is_filled(before, after, column, answer) }
+
+  var expected = copy before
+  expected.grow_to(column + 1, "")
+  if expected[column] != "" { return false }
+  expected[column] = answer
+  after == expected
+}
+
+// The reader has read this many of the text's rows.
+spec fn is_at(reader: csv.Reader, text: [u8], count: Int) -> Bool {
+  reader.separator_byte() == ','
+    and not reader.is_exact()
+    and 0 <= count <= grid(text).size
+    and grid(text)[count..] == csv.table_of(reader.remaining(), ',')
 }

@@ -55,6 +55,8 @@ test "reading back notices every other change" {
     expect not sheet.differs_only_by(fills, "zip,kg,cost\n{rows}")
   }
 
+  expect not sheet.differs_only_by(fills, "kg,zip,cost\na,1,7\nb,2,9\n")
+
   overwrite = [Fill { row_number: 3, answer: "7" }]
   expect not sheet.differs_only_by(overwrite, "zip,kg,cost\na,1,\nb,2,7\n")
 }
