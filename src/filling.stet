@@ -6,7 +6,7 @@ import ./journal { Journal }
 import ./matching
 import ./memory { Answer, Entry, Memory }
 import ./report { Report }
-import ./sheet { Columns, Inputs, Row, Sheet }
+import ./sheet { Columns, Fill, Inputs, Row, Sheet }
 import ./sheet_file { Conflict, SheetFile }
 
 // How long to ask questions before the sheet is read and written again. Writing it after every
@@ -159,12 +159,20 @@ fn Run.try_to_update_sheet(edit self) {
   if not fills.is_empty() {
     filled = current.text_with(fills)
     proof matching.fills_reach_their_rows(current, @job.columns, @journal.memory, filled)
-    @file.replace(original, filled)
+    @file.replace(original, filled) catch e {
+      // If it failed after the swap, the next try will find no empty cells to fill and report.
+      if @file.is_known_to_hold(filled) { @print_fills(fills) }
+      fail e
+    }
   }
 
+  @print_fills(fills)
+  @rows = current.rows
+}
+
+fn Run.print_fills(edit self, fills: [Fill]) {
   for done in fills { Console.print(report.filled_line(done)) }
   @filled_count += fills.size
-  @rows = current.rows
 }
 
 fn Run.print_report(self) -> Report {

@@ -4,7 +4,8 @@ import sim
 import tasks
 import unix
 import server/scenarios {
-  CommandResult, power_loss, read_file, remove_file, run_command, start_command, wait, write_file,
+  CommandResult, main_host, power_loss, read_file, remove_file, run_command, start_command, wait,
+  write_file,
 }
 
 const usual_arguments = "s.csv -c cost -i zip -i kg -- quote"
@@ -278,6 +279,33 @@ test "a save just before any of a run's file operations is kept" with scenarios 
     expect fill().exit_code == 0
     expect_rows("b,2,mine a,7,a/7 a,1,a/1")
     expect Set.of(asked()).size == asked().size
+  })
+}
+
+const most_disk_calls = 300
+
+test "the rows that are reported as filled are those that were, whichever disk call fails"
+    with scenarios {
+  with_rows("a,1, b,2, c,3,", () => {
+    calls = each(0..=most_disk_calls)
+    can_swap = each(true, false)
+    main_host().edit_disk((edit disk) => {
+      disk.failing_calls = [calls]
+      disk.supports_swaps = can_swap
+    })
+
+    ran = fill()
+    has_failed = main_host().edit_disk(disk => replace(edit disk.failing_calls, []).is_empty())
+    expect not has_failed or calls < most_disk_calls  // So no call was left out.
+
+    text = read_file("s.csv") else panic("the sheet is never removed")
+    var report = ""
+    for index, answer in ["a/1", "b/2", "c/3"] {
+      if text.contains(answer) { report += "row {index + 2}: filled: \"{answer}\"\n" }
+    }
+
+    if ran.exit_code != 2 { report += "3 filled, 0 outdated, 0 failed\n" }
+    expect ran.stdout == report
   })
 }
 

@@ -35,6 +35,11 @@ pub fn SheetFile.open(given: Path) -> SheetFile {
 // Fails with `busy` or `changed` if the client is in the middle of a save.
 pub fn SheetFile.read(self) -> List<u8> { read_whole(@path) }
 
+// A sheet that can't be read isn't known to hold anything.
+pub fn SheetFile.is_known_to_hold(self, contents: [u8]) -> Bool {
+  (@read() == contents) catch _ { false }
+}
+
 fn read_whole(path: Path) -> List<u8> {
   before = io.stat(path)
   contents = io.read(path)
