@@ -44,28 +44,72 @@ pub fn fill(path: Path, take job: Job) -> Report {
     command.ask,
   ]
 
+  claim before Sheet.parse(_, columns) { columns == old job.columns }
+  claim before command.ask(words, _, timeout) {
+    words == old job.command and timeout == old job.timeout
+  }
+
   // A conflict ends the run. Nothing more is asked or written.
   claim if succeeds { SheetFile.recover never failed Conflict }
   claim before command.ask(_, _, _) { SheetFile.recover never failed Conflict }
   claim before SheetFile.replace(_, _, _) { SheetFile.recover never failed Conflict }
 
+  // It ends with an update that succeeded, and reports on the rows and the answers of that update.
+  claim if succeeds {
+    last Run.try_to_update_sheet returned _
+      and last matching.fills(rows, known) returned _
+      and result.covers(rows, known)
+  }
+
+  claim if succeeds {
+    every line in result.lines { Console.print(line) called }
+  }
+
+  claim if succeeds { result.waiting == 0 or is_stopping returned true }
+
   file = SheetFile.open(path)
   journal = Journal.open("{file.folder}/answers", Memory.new(job.command, job.columns.target))
   var run = Run { job, file, journal }
   run.update_sheet()
-  while run.has_work() {
+  var has_work = run.has_work()
+  while has_work {
+    invariant has_work or (last Run.try_to_update_sheet returned _ and run.is_as_last_matched())
+    invariant has_work or run.may_end()
+
     run.ask_for_a_round()
     run.update_sheet() catch e {
       // A sheet that's broken or held open for a while shouldn't stop a night's work.
       if e is Conflict(_) or not run.has_work() { fail e }
       Log.line("sheetfill: will try the sheet again later: {e}")
+      continue
     }
+
+    has_work = run.has_work()
   }
 
   run.print_report()
 }
 
-fn Run.has_work(self) -> Bool { not tasks.is_canceled() and not @questions().is_empty() }
+// The latest fills were chosen for the rows and the answers that the run has now.
+spec fn Run.is_as_last_matched(self) -> Bool {
+  last matching.fills(rows, known) returned _
+    and rows == @rows
+    and identical(known, @journal.memory)
+}
+
+// Claims can ask what this returned, which they can't of `tasks.is_canceled`.
+fn is_stopping() -> Bool { tasks.is_canceled() }
+
+spec fn Run.may_end(self) -> Bool {
+  (is_stopping returned true)
+    or every row in @rows { not report.is_waiting(row, @journal.memory, @failures) }
+}
+
+fn Run.has_work(self) -> Bool {
+  claim result or @may_end()
+
+  not is_stopping() and not @questions().is_empty()
+}
 
 fn Run.questions(self) -> Set<Inputs> {
   claim every inputs in result { not @journal.memory.answers.has(inputs) }
@@ -82,7 +126,7 @@ fn Run.ask_for_a_round(edit self) {
     invariant every known, _ in @journal.memory.answers { not _rest.has(known) }
 
     @ask(inputs)
-    if tasks.is_canceled() or Clock.monotonic() >= deadline { return }
+    if is_stopping() or Clock.monotonic() >= deadline { return }
   }
 }
 
@@ -91,12 +135,21 @@ fn Run.ask(edit self, inputs: Inputs) {
   proved require not @journal.memory.answers.has(inputs)
 
   // What the command answers is saved for these inputs, and for no others.
-  claim before command.ask(words, asked, _) { words == old @job.command and asked == inputs }
+  claim before command.ask(words, asked, timeout) {
+    words == old @job.command and asked == inputs and timeout == old @job.timeout
+  }
+
   claim before Journal.save(_, entries) {
     entries is [:answer(answer)]
       and answer.command == old @job.command
       and answer.inputs == inputs
       and any command.ask(_, _, _) returned outcome { outcome == :answered(answer.value) }
+  }
+
+  claim if succeeds {
+    every command.ask returned outcome {
+      if outcome is :answered(value) { @journal.memory.answers.get(inputs) == value }
+    }
   }
 
   claim every known, _ in @journal.memory.answers {
@@ -116,6 +169,9 @@ fn Run.ask(edit self, inputs: Inputs) {
 // Reads the sheet afresh, and writes in every saved answer that it's missing.
 fn Run.update_sheet(edit self) {
   claim (SheetFile.recover never failed Conflict) or fails Conflict
+  claim if succeeds {
+    last Run.try_to_update_sheet returned _ and @is_as_last_matched()
+  }
 
   deadline = Clock.monotonic() + patience
   loop {
@@ -144,6 +200,19 @@ fn Run.try_to_update_sheet(edit self) {
       )
   }
 
+  claim if succeeds {
+    @is_as_last_matched()
+      and any SheetFile.read returned seen { sheet.are_rows_of(@rows, seen, @job.columns) }
+  }
+
+  // The fills that it chooses are written, and exactly those are reported.
+  claim if succeeds {
+    last matching.fills returned chosen
+      and (chosen.is_empty() or SheetFile.replace returned _)
+      and io.printed() == printed_for(chosen)
+      and @filled_count == old @filled_count + chosen.size
+  }
+
   // Nothing in the sheet is ever saved as an answer.
   claim before Journal.save(_, entries) {
     every entry in entries { entry is :typed(_) }
@@ -170,7 +239,13 @@ fn Run.try_to_update_sheet(edit self) {
   @rows = current.rows
 }
 
+spec fn printed_for(fills: [Fill]) -> [u8] {
+  fills.flat_map(done => report.filled_line(done).bytes + ['\n'])
+}
+
 fn Run.print_fills(edit self, fills: [Fill]) {
+  claim io.printed() == printed_for(fills), @filled_count == old @filled_count + fills.size
+
   for done in fills { Console.print(report.filled_line(done)) }
   @filled_count += fills.size
 }

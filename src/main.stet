@@ -24,6 +24,17 @@ Options is cli.Cli {
 }
 
 fn run(options: Options) -> u8 {
+  claim before filling.fill(_, job) {
+    job.columns.target == options.column
+      and job.columns.inputs == options.inputs
+      and job.command == options.command
+      and job.timeout == (options.timeout else forever)
+  }
+
+  claim (filling.fill failed _ and result == 2) or any filling.fill returned report {
+    result == if report.outdated + report.failed + report.waiting == 0 { 0 } else { 1 }
+  }
+
   job = Job {
     columns: Columns { target: options.column, inputs: options.inputs },
     command: options.command,
@@ -35,6 +46,8 @@ fn run(options: Options) -> u8 {
 }
 
 fn main() -> u8 {
+  claim every run returned exit_code { result == exit_code }
+
   options = cli.read<Options>("sheetfill") catch e { return cli.report(e) }
   (exit_code, received) = sockets.until_signal([:int, :term, :hup], 1m, () => run(options))
   if received is some(signal) { Signals.exit_with_signal(signal) }

@@ -7,16 +7,64 @@ import ./sheet { Fill, Inputs, Row }
 
 pub data Report {
   lines: List<Text> = [],  // one for each row that's outdated or failed
-  outdated: Int = 0,
-  failed: Int = 0,
-  typed: Int = 0,
-  waiting: Int = 0,
+  outdated: Size = 0,
+  failed: Size = 0,
+  typed: Size = 0,
+  waiting: Size = 0,
+}
+
+type Kind = filled | outdated | failed
+
+// The row has an answer that isn't its own, and that the client isn't known to have typed.
+spec fn is_outdated(row: Row, memory: Memory) -> Bool {
+  row.cell != ""
+    and memory.may_have_written(row.cell)
+    and not memory.is_answer_for(row.inputs, row.cell)
+    and not memory.was_typed(row.inputs, row.cell)
+}
+
+spec fn is_left_empty(row: Row, memory: Memory) -> Bool {
+  has_inputs = any input in row.inputs { input != "" }
+  row.cell == "" and (row.has_extra_cells or (has_inputs and not memory.answers.has(row.inputs)))
+}
+
+pub spec fn is_waiting(row: Row, memory: Memory, failures: Map<Inputs, Text>) -> Bool {
+  is_left_empty(row, memory) and not row.has_extra_cells and not failures.has(row.inputs)
+}
+
+// It has no control characters, so a cell or an error can't start a line or control the terminal.
+spec fn is_line_about(text: Str, row_number: Size, kind: Kind) -> Bool {
+  text.bytes.starts_with("row ".bytes + signed_decimal(row_number) + ": ".bytes + kind.name.bytes)
+    and every byte in text.bytes { byte >= ' ' and byte != 127 }
+}
+
+spec fn Report.mentions(self, row: Row, kind: Kind) -> Bool {
+  any text in @lines { is_line_about(text, row.number, kind) }
+}
+
+// Every row that's outdated or left empty is counted, and has a line unless some are still waiting.
+pub spec fn Report.covers(self, rows: [Row], memory: Memory) -> Bool {
+  @outdated == rows.count(row => is_outdated(row, memory))
+    and @failed + @waiting == rows.count(row => is_left_empty(row, memory))
+    and @lines.size == @outdated + @failed
+    and (every row in rows {
+      if is_outdated(row, memory) { @mentions(row, :outdated) }
+    })
+    and every row in rows {
+      if is_left_empty(row, memory) { @waiting > 0 or @mentions(row, :failed) }
+    }
 }
 
 // `failures` has the reason for each of the inputs that the command failed on in this run.
 pub fn Report.of(rows: [Row], memory: Memory, failures: Map<Inputs, Text>) -> Report {
+  claim result.covers(rows, memory)
+  claim result.waiting == rows.count(row => is_waiting(row, memory, failures))
+
   var report = Report {}
-  for row in rows {
+  for at, row in rows {
+    invariant report.covers(rows[..at], memory)
+    invariant report.waiting == rows[..at].count(done => is_waiting(done, memory, failures))
+
     match matching.status(row, memory) {
       :fillable(_) | :current | :no_inputs => {}
       :typed => report.typed += 1
@@ -35,12 +83,14 @@ pub fn Report.of(rows: [Row], memory: Memory, failures: Map<Inputs, Text>) -> Re
 fn Report.add_outdated(edit self, row: Row) {
   @outdated += 1
   cell = json.quote(row.cell)
-  @lines.push(line(row.number, "outdated: {cell} is an answer for other inputs or another command"))
+  @lines.push(
+    line(row.number, :outdated, "{cell} is an answer for other inputs or another command")
+  )
 }
 
 fn Report.add_failed(edit self, row: Row, reason: Str) {
   @failed += 1
-  @lines.push(line(row.number, "failed: {reason}"))
+  @lines.push(line(row.number, :failed, reason))
 }
 
 pub fn Report.needs_attention(self) -> Bool { @outdated > 0 or @failed > 0 or @waiting > 0 }
@@ -53,12 +103,13 @@ pub fn Report.summary(self, filled: Int) -> Text {
 }
 
 pub fn filled_line(fill: Fill) -> Text {
-  line(fill.row_number, "filled: {json.quote(fill.answer)}")
+  claim is_line_about(result, fill.row_number, :filled)
+
+  line(fill.row_number, :filled, json.quote(fill.answer))
 }
 
-fn line(row_number: Size, news: Str) -> Text {
-  // Cells and the command's errors can't start a line or control the terminal.
-  claim every byte in result.bytes { byte >= ' ' and byte != 127 }
+fn line(row_number: Size, kind: Kind, details: Str) -> Text {
+  claim is_line_about(result, row_number, kind)
 
-  "row {row_number}: {printf.replace_control_chars(news)}"
+  "row {row_number}: {kind.name}: {printf.replace_control_chars(details)}"
 }
