@@ -7,8 +7,10 @@ import server/scenarios {
   CommandResult, main_host, power_loss, read_file, remove_file, run_command, start_command, wait,
   write_file,
 }
+import ./model { Carrier, Edit, Ending, Model, Zip }
 
 const usual_arguments = "s.csv -c cost -i zip -i kg -- quote"
+const command_time = 20s
 
 port Witness {
   note(question: Str)
@@ -26,9 +28,20 @@ with Witness = Notebook {}
 fn quote() -> u8 {
   arguments = Env.args().map(argument => "{argument}")
   Witness.note(arguments.join("/"))
-  _ = tasks.sleep(20s)
+  _ = tasks.sleep(command_time)
   Console.print(arguments.join("/"))
   if arguments.has("bad") { io.report(3, "no route") } else { 0 }
+}
+
+// Another slow command, whose answers don't show what they're for.
+fn price() -> u8 {
+  [carrier_name, zip_name, _] = Env.args() else panic("it's given a carrier, a zip and a weight")
+  carrier = Carrier.from_name("{carrier_name}") else panic("the carrier is one of the model's")
+  zip = Zip.from_name("{zip_name}") else panic("the zip is one of the model's")
+  Witness.note("{carrier.name}/{zip.name}")
+  _ = tasks.sleep(command_time)
+  Console.print(model.price_of(carrier, zip) else return io.report(3, "no route"))
+  0
 }
 
 fn csv_of(rows: Str) -> Text { "zip,kg,cost\n{rows.replace(" ", "\n")}\n" }
@@ -40,7 +53,7 @@ fn with_rows(rows: Str, scene: fn()) {
     main,
     autostart: false,
     files: [("s.csv", text)],
-    other_programs: _ => quote(),
+    other_programs: name => if name == "price" { price() } else { quote() },
     scene,
   )
 }
@@ -101,6 +114,19 @@ test "a typed value isn't called outdated when another row gets it as an answer"
     journal = read_file("s.csv.fill/answers")
     expect fill() == CommandResult { stdout: "0 filled, 0 outdated, 0 failed, 1 typed by hand\n" }
     expect read_file("s.csv.fill/answers") == journal
+  })
+}
+
+test "a value that was typed for some inputs counts as typed in any row that has them"
+    with scenarios {
+  with_rows("a,1, b,2,a/1", () => {
+    expect fill().exit_code == 0
+    save_rows("b,2,a/1 b,2,a/1 b,3,a/1")
+    report = lines([
+      `row 4: outdated: "a/1" is an answer for other inputs or another command`,
+      "0 filled, 1 outdated, 0 failed, 2 typed by hand",
+    ])
+    expect fill() == CommandResult { exit_code: 1, stdout: report }
   })
 }
 
@@ -384,88 +410,92 @@ test "whatever fails, the sheet is whole, and the next run repeats no saved answ
   })
 }
 
-// With so few zips, rows often share their inputs, or get back those that they once had.
-type Zip = a | b | c | bad
+test "after a crash at any file operation, the client can edit the sheet as they find it"
+    with scenarios {
+  with_rows("a,1, b,2,", () => {
+    operation = each(1..=most_file_operations)
+    crash = each(Crash.all)
+    (_, crashed) = sim.pause_at_file_operation(operation, 1m, fill, _ => cause(crash))
+    expect crashed is none or operation < most_file_operations  // So no operation was left out.
 
-type Step =
-  | add_row(Zip)
-  | delete_row(u8)
-  | move_to_top(u8)
-  | edit_zip(u8, Zip)
-  | type_cell(u8)
-  | empty_cell(u8)
-  | run_program
+    was_filled = read_file("s.csv") == csv_of("a,1,a/1 b,2,b/2")
+    if not was_filled { expect_rows("a,1, b,2,") }
+    asked_before = asked().size
+    save_rows("b,2,mine a,7, a,1,")
+    expect fill().exit_code == 0
+    expect_rows("b,2,mine a,7,a/7 a,1,a/1")
 
-// Unlike the program, the model knows where each cell came from.
-type Cell = empty | typed | answer_for(Zip)
-type ModelRow { zip: Zip, cell: Cell = :empty }
-type Model { rows: List<ModelRow>, asked: List<Text> = [] }
-
-fn Model.text(self) -> Text {
-  rows = @rows.map(row => match row.cell {
-    :empty => "{row.zip.name},1,"
-    :typed => "{row.zip.name},1,mine"
-    :answer_for(zip) => "{row.zip.name},1,{zip.name}/1"
+    // If it had gone on to b, the answer for a was saved.
+    if asked_before == 2 { expect asked() == ["a/1", "b/2", "a/7"] }
   })
-
-  rows.join(" ")
 }
 
-fn Model.edit_sheet(edit self, step: Step) {
-  if step is :add_row(zip) { @rows.push(ModelRow { zip }) }
-  size = @rows.size
-  if size == 0 { return }
+type Crash = kill | power_cut
 
-  match step {
-    :delete_row(at) => _ = @rows.remove(Int(at) % size)
-    :move_to_top(at) => @rows.swap(0, Int(at) % size)
-    :edit_zip(at, zip) => @rows[Int(at) % size].zip = zip
-    :type_cell(at) => @rows[Int(at) % size].cell = :typed
-    :empty_cell(at) => @rows[Int(at) % size].cell = :empty
-    :add_row(_) | :run_program => {}
+fn cause(crash: Crash) {
+  match crash {
+    :kill => scenarios.kill()
+    :power_cut => power_loss()
   }
 }
 
-// Returns the lines that should be printed about rows.
-fn Model.run_program(edit self) -> List<Text> {
-  var report = List<Text>(), has_tried_bad = false
-  for index in 0..@rows.size {
-    ModelRow { zip, cell } = @rows[index]
-    start = "row {index + 2}"
-    answer = "{zip.name}/1"
-    if cell is :answer_for(other) and other != zip {
-      report.push(
-        "{start}: outdated: \"{other.name}/1\" is an answer for other inputs or another command"
-      )
-    } else if cell is :empty and zip is :bad {
-      if not has_tried_bad { @asked.push(answer) }
-      has_tried_bad = true
-      report.push("{start}: failed: the command exited with 3: no route")
-    } else if cell is :empty {
-      @asked.push_unique(answer)
-      @rows[index].cell = :answer_for(zip)
-      report.push("{start}: filled: \"{answer}\"")
+type CommandCount = Int where 0 <= it < Zip.all.size
+type Step = change(Edit) | run(Carrier) | run_and_crash(Carrier, Crash, after: CommandCount)
+
+fn compare_with_model(steps: [Step]) {
+  with_rows("", () => {
+    var expected = Model.new()
+    save_rows(expected.text())
+    for step in steps {
+      match step {
+        :change(change) => {
+          expected.edit_sheet(change)
+          save_rows(expected.text())
+        }
+        :run(carrier) => {
+          ran = run_command(arguments_for(carrier))
+          _ = expected.ask(carrier)
+          expect Ending(ran.exit_code, ran.stdout) == expected.finish(carrier) and ran.stderr == ""
+        }
+        :run_and_crash(carrier, crash, after) => {
+          process = start_command(arguments_for(carrier))
+          wait(command_time * after + command_time / 2)
+          cause(crash)
+          if expected.ask(carrier, limit: after) {
+            ending = process.exit_code().map(code => Ending(code, process.stdout()))
+            expect ending == expected.finish(carrier)
+          } else {
+            expected.accept_fills(carrier, read_file("s.csv") else "")
+          }
+        }
+      }
+
+      expect_rows(expected.text())
+      expect asked() == expected.asked
     }
-  }
-
-  report
+  })
 }
+
+fn arguments_for(carrier: Carrier) -> Text { "s.csv -c cost -i zip -i kg -- price {carrier.name}" }
 
 test "the sheet, the report and the command's runs match a model" (steps: List<Step>)
     with scenarios {
-  with_rows("", () => {
-    var model = Model { rows: [ModelRow { zip: :a }, ModelRow { zip: :b }] }
-    all_steps: List<Step> = [:run_program] + steps + [:run_program]
-    for step in all_steps {
-      model.edit_sheet(step)
-      if step is not :run_program { continue }
+  first: List<Step> = if each(true, false) { [:run(:ground)] } else { [] }
+  compare_with_model(first + steps + [:run(:ground), :run(:air)])
+}
 
-      save_rows(model.text())
-      printed = fill().stdout
-      about_rows = printed.lines().filter(line => line.starts_with("row "))
-      expect about_rows.sorted().join("\n") == model.run_program().sorted().join("\n")
-      expect_rows(model.text())
-      expect asked() == model.asked
-    }
-  })
+test "a crash, an edit and a run by either command match the model" with scenarios {
+  change = each(
+    Edit.move_to_top(2),
+    :edit_zip(0, :b),
+    :edit_zip(0, :c),
+    :type_cell(2, :five),
+    :empty_cell(0),
+  )
+  compare_with_model([
+    :run_and_crash(:ground, each(Crash.all), each(0..Zip.all.size)),
+    :change(change),
+    :run(each(Carrier.all)),
+    :run(:ground),
+  ])
 }
