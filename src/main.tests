@@ -367,6 +367,31 @@ test "a signal to stop writes in the answers so far, and the next run carries on
   })
 }
 
+test "a signal at any file operation leaves each saved answer in the sheet and the report"
+    with scenarios {
+  with_rows("a,1, b,2,", () => {
+    operation = each(1..=most_file_operations)
+    (ran, _) = sim.pause_at_file_operation(operation, 1m, fill, _ => scenarios.send_sigterm())
+
+    // A run that's stopped before it has loaded its answers has nothing to report.
+    if ran.stdout == "" {
+      expect ran.exit_code == 143 and asked().is_empty()
+      expect ["s.csv.fill", "s.csv.fill/answers"].any(
+        path => ran.stderr == "sheetfill: \"{path}\": it was stopped\n"
+      )
+      return expect_rows("a,1, b,2,")
+    }
+
+    expect ran.stderr == ""
+    saved = read_file("s.csv.fill/answers") else panic("the run has opened its journal")
+    text = read_file("s.csv") else panic("the sheet is never removed")
+    for answer in ["a/1", "b/2"] {
+      expect text.contains(answer) == saved.contains(answer)
+      expect ran.stdout.contains(answer) == saved.contains(answer)
+    }
+  })
+}
+
 test "Ctrl-C ends the wait for a missing sheet" with scenarios {
   with_rows("a,1,", () => {
     process = start_command(usual_arguments)

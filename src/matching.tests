@@ -56,6 +56,16 @@ test "an answer is recognized after a spreadsheet drops its trailing zeros" {
   expect status(row(["b"], "1"), known) == :typed
 }
 
+test "zeros only count for nothing in a number" {
+  expect status(row(["a"], "v1.1"), knowing([answer(["a"], "v1.10")])) == :typed
+}
+
+test "what was typed in another column doesn't hide an outdated answer in this one" {
+  var known = knowing([answer(["a"], "5")])
+  known.learn(:typed(TypedCell { column: "days", inputs: ["b"], value: "5" }))
+  expect status(row(["b"], "5"), known) == :outdated
+}
+
 test "a row with no inputs, or with too many cells, is neither asked about nor filled" {
   known = knowing([answer(["a", ""], "5")])
   rows = [row(["", ""]), Row { ..row(["a", ""]), has_extra_cells: true }]

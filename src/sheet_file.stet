@@ -41,6 +41,14 @@ pub fn SheetFile.is_known_to_hold(self, contents: [u8]) -> Bool {
 }
 
 fn read_whole(path: Path) -> List<u8> {
+  // A save that ended during the read would have left half a sheet, so it has to look unchanged.
+  claim before io.read(_, _) { io.stat(path) returned _ }
+  claim if succeeds {
+    (after io.read returned _ { io.stat(path) returned _ })
+      and last io.stat(path) returned latest
+      and every io.stat returned seen { seen == latest }
+  }
+
   before = io.stat(path)
   contents = io.read(path)
   if io.is_open_for_writing(path) == true {

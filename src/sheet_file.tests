@@ -38,6 +38,10 @@ test "a link stays a link, and the sheet keeps its mode" {
   expect file_details.metadata("s.csv", follow: false)?.mode == 0o640
 }
 
+test "only its owner can look in the folder of answers" {
+  expect file_details.metadata(sheet_holding("old").folder, follow: false)?.mode == 0o700
+}
+
 test "a read-only sheet is left alone" {
   file = sheet_holding("old")
   file_details.chmod("s.csv", 0o444)
