@@ -2,6 +2,7 @@
 
 ## Open questions
 - **Should an outdated answer be replaced?** A row has no id, so an old answer can't be told for sure from a client who typed the same value. Typed cells have to be preserved, so an outdated cell is reported and left alone. Emptying it has the next run fill it.
+- **Should a typed cell ever be forgotten?** It's remembered by its value and its row's inputs, for good. So if a filled row is later edited to those inputs, and its old answer happens to be that value, it counts as typed and not as outdated, even if the typed row has been deleted.
 - **What is "the same command"?** The same words on the command line. A script that has been edited, or that runs from another folder or with other variables, keeps its saved answers. To start afresh, change a word.
 
 ## Rules that always hold
@@ -12,7 +13,7 @@
 5. What a failed or interrupted command printed is never taken for an answer.
 6. Every row that was filled, is outdated or failed is reported.
 
-README.md, under Files, gives the two limits of rule 4.
+README.md, under Files, gives the two limits of rule 4. Rule 6 is about runs that finish. One that fails reports only its fills, and one that's killed may miss its last ones. Fills also go unreported if an update fails after its swap, and the sheet then can't be read or has changed again.
 
 ## Other rules
 - The sheet has to be valid CSV in UTF-8, with or without a byte-order mark. Anything else is refused, not guessed at or repaired.
