@@ -208,3 +208,22 @@ test "a save in the instant of the swap outlasts a power cut at any point" {
   file.recover()
   expect_only(if has_saved { "edited" } else { "old" })
 }
+
+// Most editors don't sync what they save.
+fn sheet_just_saved(text: Str) -> SheetFile {
+  io.save("s.csv", text, durable: false)
+  SheetFile.open("s.csv")
+}
+
+test "what a power cut leaves of an unsynced sheet isn't put back over the filled one" {
+  file = sheet_just_saved("old")
+  changes = each(0..=most_changes)
+  Disk.power_loss_after = changes
+  file.replace("old", "new") catch _ { expect changes < most_changes }
+
+  Disk.restart(each(0..10))
+  if io.exists("s.csv") and io.read("s.csv") == "new".bytes {
+    file.recover()
+    expect_only("new")
+  }
+}
