@@ -134,6 +134,12 @@ spec fn SheetFile.is_safe_to_remove(self, spare: Path) -> Bool {
 fn SheetFile.swap_in(self, versions: Versions, original: [u8], filled: [u8]) {
   claim before io.remove(removed, _) { is_one_of(removed, versions) }
 
+  // Both files are on the disk before they trade places. If a power cut could damage either, what
+  // was left of it would pass for a client's save.
+  claim before io.swap(incoming, outgoing, _) {
+    io.rename_new(_, incoming, true) returned _ and io.sync(outgoing) returned _
+  }
+
   // A spare that was only partly written would pass for a client's save, so it starts as a draft.
   spare = @spare(versions)
   io.stage(@path, filled, at: @draft())
