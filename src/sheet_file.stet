@@ -77,6 +77,7 @@ pub fn SheetFile.replace(self, original: [u8], filled: [u8]) {
     io.rename_new,
     io.swap,
     io.rename,
+    io.sync,
     io.sync_parent,
     io.remove,
   ]
@@ -144,6 +145,7 @@ fn SheetFile.swap_in(self, versions: Versions, original: [u8], filled: [u8]) {
   spare = @spare(versions)
   io.stage(@path, filled, at: @draft())
   io.rename_new(@draft(), spare)
+  io.sync(@path)  // Most editors don't.
 
   if @read() != original { fail io.error(@path, :changed) }
 
