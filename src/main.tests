@@ -1,5 +1,6 @@
 // These tests run the real main on a simulated machine.
 import exec { Script }
+import file_details
 import sim
 import tasks
 import unix
@@ -288,6 +289,26 @@ test "a sheet that's removed isn't brought back, and its answers are kept" with 
     expect fill().exit_code == 0
     expect_rows("a,1,a/1")
     expect asked() == ["a/1"]
+  })
+}
+
+test "a run doesn't succeed by filling a file that its link has stopped leading to" with scenarios {
+  with_rows("a,1,", () => {
+    main_host().run_function(() => {
+      io.rename("s.csv", "old.csv")
+      file_details.make_symlink("old.csv", "s.csv")
+    })
+
+    process = start_command(usual_arguments)
+    wait(5s)
+
+    // This is how `sed -i` saves.
+    main_host().run_function(() => io.remove("s.csv"))
+    save_rows("b,2, a,1,")
+    expect process.wait_for_exit(1h) == 2 and process.stdout() == ""
+    expect process.stderr().contains("leads to another file")
+    expect read_file("old.csv") == csv_of("a,1,")
+    expect_rows("b,2, a,1,")
   })
 }
 
