@@ -227,3 +227,49 @@ test "what a power cut leaves of an unsynced sheet isn't put back over the fille
     expect_only("new")
   }
 }
+
+table Name      | target: Str {
+  plain         | "s.csv"
+  link          | "a.csv"
+  other_link    | "b.csv"
+  absolute_link | "/here/c.csv"
+}
+
+// Makes s.csv a file, or a link to one, that holds "old".
+fn Name.set_up(self) {
+  target = system.any_path(@target)
+  io.remove("s.csv")
+  io.save(target, "old")
+  if self is not :plain { file_details.make_symlink(target, "s.csv") }
+}
+
+fn Name.expect_to_lead_to(self, text: Str) {
+  expect_only(text)
+  expect io.is_same_file("s.csv", system.any_path(@target))
+}
+
+test "a sheet is only read or replaced while its name leads where it did" {
+  (at_first, now) = (each(Name.all), each(Name.all))
+  at_first.set_up()
+  file = SheetFile.open("s.csv")
+  now.set_up()
+  if now == at_first {
+    file.replace(file.read(), "new")
+    return now.expect_to_lead_to("new")
+  }
+
+  expect file.replace("old", "new") fails io.Error { reason: :changed, .. }
+  expect file.read() fails io.Error { reason: :changed, .. }
+  now.expect_to_lead_to("old")
+  expect io.read_text(system.any_path(at_first.target)) == "old"
+}
+
+test "a link that took the sheet's place in the instant of the swap is put back" {
+  file = sheet_holding("old")
+  link = each(Name.all.filter(name => name is not :plain))
+  link.set_up()
+  io.rename("s.csv", file.spare(Versions { original: digest("old"), filled: digest("new") }))
+  io.save("s.csv", "new")
+  file.recover()
+  link.expect_to_lead_to("old")
+}
