@@ -31,4 +31,4 @@ README.md, under Files, gives the two limits of rule 4. Rule 6 is about runs tha
 - A filled row is reported by its number when it was written, and other rows by their numbers at the end of the run.
 - A sheet that's open for writing, changing or briefly missing is waited for, for 10 seconds. If it can't be updated in the middle of a run, the run carries on and tries later. At the start or the end, that's an error, and the answers stay saved.
 - A damaged line in the saved answers is reported and ignored, so that answer is calculated again if a row needs it.
-- A symbolic link to the sheet is followed. Other hard links keep the old contents. A read-only sheet isn't replaced.
+- A symbolic link to the sheet is followed, and the answers are kept beside the file that it leads to. If the sheet's name comes to lead elsewhere during a run, that run can't update it. Other hard links keep the old contents. A read-only sheet isn't replaced.

@@ -9,8 +9,11 @@ import io
 import sha256
 import unix { FileInfo }
 
-// `folder` is beside the sheet, and has all that this program keeps for it.
-pub type SheetFile { path: Path, pub readonly folder: Path }
+pub type SheetFile {
+  given: Path,                // the name that the user gave, which may be a link
+  path: Path,                 // the file that it led to when the run began
+  pub readonly folder: Path,  // beside that file, with all that this program keeps for it
+}
 
 // The client saved two versions, and neither is known to include the other.
 pub data Conflict { kept_as: Text }
@@ -29,11 +32,18 @@ pub fn SheetFile.open(given: Path) -> SheetFile {
   _ = file_details.open_regular_file(path)
   folder: Path = "{path}.fill"
   io.make_private_folders(folder)
-  SheetFile { path, folder }
+  SheetFile { given, path, folder }
 }
 
 // Fails with `busy` or `changed` if the client is in the middle of a save.
-pub fn SheetFile.read(self) -> List<u8> { read_whole(@path) }
+pub fn SheetFile.read(self) -> List<u8> {
+  // Another file would have its own answers and its own lock.
+  if file_details.resolve_link(@given).display() != @path.display() {
+    fail io.Error { path: "{@given} (leads to another file now)", reason: :changed }
+  }
+
+  read_whole(@path)
+}
 
 // A sheet that can't be read isn't known to hold anything.
 pub fn SheetFile.is_known_to_hold(self, contents: [u8]) -> Bool {
@@ -101,9 +111,9 @@ type Versions { original: Text, filled: Text }
 
 fn digest(contents: [u8]) -> Text { codec.hex(sha256.sha256(contents)[..16]) }
 
-// Returns none for a file that's missing or is being written.
+// Returns none for a file that's missing, is being written or may not be read, as a link may not.
 fn digest_of(path: Path) -> Text? {
-  contents = read_whole(path) catch io.Error { reason: :missing | :busy | :changed, .. } {
+  contents = read_whole(path) catch io.Error { reason: :missing | :busy | :changed | :denied, .. } {
     return none
   }
 

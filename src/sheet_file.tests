@@ -244,7 +244,7 @@ fn Name.set_up(self) {
 }
 
 fn Name.expect_to_lead_to(self, text: Str) {
-  expect_only(text)
+  expect io.read_text("s.csv") == text
   expect io.is_same_file("s.csv", system.any_path(@target))
 }
 
@@ -262,6 +262,7 @@ test "a sheet is only read or replaced while its name leads where it did" {
   expect file.read() fails io.Error { reason: :changed, .. }
   now.expect_to_lead_to("old")
   expect io.read_text(system.any_path(at_first.target)) == "old"
+  expect io.list_names(file.folder).is_empty()
 }
 
 test "a link that took the sheet's place in the instant of the swap is put back" {
@@ -272,4 +273,5 @@ test "a link that took the sheet's place in the instant of the swap is put back"
   io.save("s.csv", "new")
   file.recover()
   link.expect_to_lead_to("old")
+  expect io.list_names(file.folder).is_empty()
 }
