@@ -492,6 +492,19 @@ test "after a crash at any file operation, the client can edit the sheet as they
   })
 }
 
+test "after a crash at any file operation, the next run tells of a conflict" with scenarios {
+  with_rows("a,1,", () => {
+    write_file("s.csv.fill/spare-0-1", "their other version")
+    operation = each(1..=most_file_operations)
+    crash = each(Crash.all)
+    (_, crashed) = sim.pause_at_file_operation(operation, 1m, fill, _ => cause(crash))
+    expect crashed is none or operation < most_file_operations  // So no operation was left out.
+
+    expect fill().stderr.contains("s.csv.conflict-1.csv")
+    expect read_file("s.csv.conflict-1.csv") == "their other version"
+  })
+}
+
 type Crash = kill | power_cut
 
 fn cause(crash: Crash) {
