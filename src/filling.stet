@@ -39,6 +39,7 @@ pub fn fill(path: Path, take job: Job) -> Report {
     SheetFile.read,
     SheetFile.replace,
     SheetFile.recover,
+    SheetFile.kept_versions,
     Journal.open,
     Journal.save,
     command.ask,
@@ -69,6 +70,7 @@ pub fn fill(path: Path, take job: Job) -> Report {
 
   file = SheetFile.open(path)
   journal = Journal.open("{file.folder}/answers", Memory.new(job.command, job.columns.target))
+  mention_conflicts(file)
   var run = Run { job, file, journal }
   run.update_sheet()
   var has_work = run.has_work()
@@ -88,6 +90,14 @@ pub fn fill(path: Path, take job: Job) -> Report {
   }
 
   run.print_report()
+}
+
+// The run that set a version aside may have been killed before it could say so.
+fn mention_conflicts(file: SheetFile) {
+  for name in tasks.uncanceled(forever, () => file.kept_versions()) {
+    advice: LogLine = "compare the two and then remove it"
+    Log.line("sheetfill: a version of the sheet was set aside as {name}, so {advice}")
+  }
 }
 
 // The latest fills were chosen for the rows and the answers that the run has now.

@@ -7,6 +7,7 @@ import codec
 import file_details
 import io
 import sha256
+import system
 import unix { FileInfo }
 
 pub type SheetFile {
@@ -217,4 +218,17 @@ fn SheetFile.keep_beside(self, spare: Path) -> Path {
 
     return kept
   }
+}
+
+// The names of the versions that conflicts have left beside the sheet.
+pub fn SheetFile.kept_versions(self) -> List<Text> {
+  claim never uses files except [files.read]
+
+  sheet_name = @path.name() else panic("a regular file has a name")
+  names = io.list_names(@path.parent() else ".") catch io.Error { reason: :denied, .. } {
+    return []  // A drop folder can be written to, but not listed.
+  }
+
+  prefix = "{system.decode_file_name(sheet_name.bytes)}.conflict-"
+  names.filter(name => name.strip_prefix(prefix)?.strip_suffix(".csv")?.to_u64() is not none)
 }
