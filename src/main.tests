@@ -131,6 +131,19 @@ test "a value that was typed for some inputs counts as typed in any row that has
   })
 }
 
+test "an answer isn't taken for a typed cell that has since been emptied" with scenarios {
+  with_rows("a,1,a/1", () => {
+    expect fill().exit_code == 0
+    save_rows("a,1,")
+    expect fill().exit_code == 0
+    report = lines([
+      `row 2: outdated: "a/1" is an answer for other inputs or another command`,
+      "0 filled, 1 outdated, 0 failed",
+    ])
+    expect run_command("{usual_arguments} --air") == CommandResult { exit_code: 1, stdout: report }
+  })
+}
+
 test "each command has its own answers" with scenarios {
   with_rows("a,1,", () => {
     for (extra, answer) in [("", "a/1"), ("-c --", "-c/--/a/1"), ("", "a/1")] {
