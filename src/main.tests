@@ -587,3 +587,15 @@ test "a crash, an edit and a run by either command match the model" with scenari
     :run(:ground),
   ])
 }
+
+test "however a typed cell goes, an old answer that takes its place is outdated" with scenarios {
+  goes = each(Edit.delete_row(2), :empty_cell(2), :type_cell(2, :word), :edit_zip(2, :bad))
+  compare_with_model([
+    :change(:type_cell(2, :five)),
+    :run(:ground),
+    :change(goes),
+    each(Step.run(:ground), :run(:air), :run_and_crash(:air, :power_cut, 0)),
+    :change(:edit_zip(0, :c)),
+    :run(each(Carrier.all)),
+  ])
+}

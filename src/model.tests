@@ -75,6 +75,7 @@ fn Model.is_any_answer(self, cell: Str) -> Bool {
 
 // Starts a run, in which only `limit` commands get to end. Returns whether that was all of them.
 pub fn Model.ask(edit self, carrier: Carrier, limit: Int = Zip.all.size) -> Bool {
+  @seen_typed = @seen_typed.filter(seen => @rows.any(row => (row.zip, row.cell) == seen))
   var questions = List<Zip>()
   for row in @rows {
     if row.cell == "" {
