@@ -2,7 +2,7 @@
 
 ## Open questions
 - **Should an outdated answer be replaced?** A row has no id, so an old answer can't be told for sure from a client who typed the same value. Typed cells have to be preserved, so an outdated cell is reported and left alone. Emptying it has the next run fill it.
-- **Should a typed cell ever be forgotten?** It's remembered by its value and its row's inputs, for good. So if a filled row is later edited to those inputs, and its old answer happens to be that value, it counts as typed and not as outdated, even if the typed row has been deleted.
+- **How should a client confirm a typed value that looks like an old answer?** A typed cell is remembered by its value and its row's inputs, until a run finds that no row has them. If it then comes back, as after an undo or a run with other `--input` columns, and equals some answer, it's reported as outdated in every run. And while it's remembered, an old answer in a row with the same inputs and value counts as typed. A column of row ids would settle both.
 - **What is "the same command"?** The same words on the command line. A script that has been edited, or that runs from another folder or with other variables, keeps its saved answers. To start afresh, change a word.
 
 ## Rules that always hold
@@ -27,7 +27,7 @@ README.md, under Files, gives the two limits of rule 4. Rule 6 is about runs tha
 - The command gets no standard input and no terminal, and has no time limit without `--timeout`. If it's stopped, so is all that it started.
 - A command that was cut off before its answer was saved is run again.
 - A cell is outdated if it isn't the answer for its row, but is some answer of this command, or of another command for this column. `12.5` counts as the answer `12.50`, since spreadsheets drop zeros. An answer that's reformatted in any other way counts as typed.
-- A cell that has been seen to be typed isn't called outdated later, as long as it and its row's inputs stay the same.
+- A cell that has been seen to be typed isn't called outdated later, as long as each run finds it with the same inputs.
 - A filled row is reported by its number when it was written, and other rows by their numbers at the end of the run.
 - A sheet that's open for writing, changing or briefly missing is waited for, for 10 seconds. If it can't be updated in the middle of a run, the run carries on and tries later. At the start or the end, that's an error, and the answers stay saved.
 - A damaged line in the saved answers is reported and ignored, so that answer is calculated again if a row needs it.

@@ -225,14 +225,16 @@ fn Run.try_to_update_sheet(edit self) {
 
   // Nothing in the sheet is ever saved as an answer.
   claim before Journal.save(_, entries) {
-    every entry in entries { entry is :typed(_) }
+    every entry in entries { entry is :typed(_) | :gone(_) }
   }
 
   @file.recover()
   original = @file.read()
   current = Sheet.parse(original, @job.columns)
   typed = matching.newly_typed(current.rows, @journal.memory)
-  if not typed.is_empty() { @journal.save(typed.map(cell => Entry.typed(cell))) }
+  gone = @journal.memory.gone_from(current.rows)
+  news = typed.map(cell => Entry.typed(cell)) + gone.map(cell => Entry.gone(cell))
+  if not news.is_empty() { @journal.save(news) }
 
   fills = matching.fills(current.rows, @journal.memory)
   if not fills.is_empty() {

@@ -1,6 +1,6 @@
 // What this run and earlier ones have saved, arranged for looking up by a row's contents.
 import json { Json }
-import ./sheet { Inputs }
+import ./sheet { Inputs, Row }
 
 // An answer, with all that produced it and the column that it was meant for.
 pub data Answer { command: List<Text>, inputs: Inputs, column: Text, value: Text }
@@ -9,7 +9,10 @@ pub data Answer { command: List<Text>, inputs: Inputs, column: Text, value: Text
 // noted, it would look outdated as soon as the command gave the same value for another row.
 pub data TypedCell { column: Text, inputs: Inputs, value: Text }
 
-pub type Entry = answer(Answer) | typed(TypedCell)
+pub type Entry =
+  | answer(Answer)
+  | typed(TypedCell)
+  | gone(TypedCell)  // No row has it now, so it mustn't hide an old answer that looks the same.
 
 pub Entry is Json {
   is_saved = true
@@ -66,6 +69,9 @@ pub fn Memory.learn(edit self, entry: Entry) {
     :typed(cell) => if cell.column == @column {
       @typed.add((copy cell.inputs, as_resaved(cell.value)))
     }
+    :gone(cell) => if cell.column == @column {
+      _ = @typed.swap_remove((copy cell.inputs, as_resaved(cell.value)))
+    }
   }
 }
 
@@ -79,6 +85,18 @@ pub fn Memory.may_have_written(self, cell: Str) -> Bool { @possibly_written.has(
 
 pub fn Memory.was_typed(self, inputs: Inputs, cell: Str) -> Bool {
   @typed.has((copy inputs, as_resaved(cell)))
+}
+
+// The cells that are remembered as typed, but that none of these rows has.
+pub fn Memory.gone_from(self, rows: [Row]) -> List<TypedCell> {
+  var gone = copy @typed
+  for row in rows {
+    if row.cell != "" {
+      _ = gone.swap_remove((copy row.inputs, as_resaved(row.cell)))
+    }
+  }
+
+  gone.map(((inputs, value)) => TypedCell { column: @column, inputs, value })
 }
 
 // A spreadsheet that opens 12.50 saves it as 12.5, which is still our answer and not the client's.
