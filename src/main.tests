@@ -173,6 +173,15 @@ test "a failed row is reported, doesn't stop the others, and is tried once in ea
   })
 }
 
+test "a stray comma that pushes a weight into the column doesn't pass for typing" with scenarios {
+  with_rows("a,b,2,", () => {
+    report =
+      lines(["row 2: failed: it has more cells than the header", "0 filled, 0 outdated, 1 failed"])
+    expect fill() == CommandResult { exit_code: 1, stdout: report }
+    expect_rows("a,b,2,")
+  })
+}
+
 test "--timeout limits each row, and a row that runs out of time is tried again" with scenarios {
   with_rows("a,1, b,2,", () => {
     report = lines([
