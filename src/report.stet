@@ -18,18 +18,20 @@ type Kind = filled | outdated | failed
 // The row has an answer that isn't its own, and that the client isn't known to have typed.
 spec fn is_outdated(row: Row, memory: Memory) -> Bool {
   row.cell != ""
+    and not row.has_extra_cells
     and memory.may_have_written(row.cell)
     and not memory.is_answer_for(row.inputs, row.cell)
     and not memory.was_typed(row.inputs, row.cell)
 }
 
-spec fn is_left_empty(row: Row, memory: Memory) -> Bool {
+// A row with extra cells isn't known to be filled, since its cell may be another column's.
+spec fn is_left_unfilled(row: Row, memory: Memory) -> Bool {
   has_inputs = any input in row.inputs { input != "" }
-  row.cell == "" and (row.has_extra_cells or (has_inputs and not memory.answers.has(row.inputs)))
+  row.has_extra_cells or (row.cell == "" and has_inputs and not memory.answers.has(row.inputs))
 }
 
 pub spec fn is_waiting(row: Row, memory: Memory, failures: Map<Inputs, Text>) -> Bool {
-  is_left_empty(row, memory) and not row.has_extra_cells and not failures.has(row.inputs)
+  is_left_unfilled(row, memory) and not row.has_extra_cells and not failures.has(row.inputs)
 }
 
 // It has no control characters, so a cell or an error can't start a line or control the terminal.
@@ -42,16 +44,16 @@ spec fn Report.mentions(self, row: Row, kind: Kind) -> Bool {
   any text in @lines { is_line_about(text, row.number, kind) }
 }
 
-// Every row that's outdated or left empty is counted, and has a line unless some are still waiting.
+// Every row that's outdated or unfilled is counted, and has a line unless some are still waiting.
 pub spec fn Report.covers(self, rows: [Row], memory: Memory) -> Bool {
   @outdated == rows.count(row => is_outdated(row, memory))
-    and @failed + @waiting == rows.count(row => is_left_empty(row, memory))
+    and @failed + @waiting == rows.count(row => is_left_unfilled(row, memory))
     and @lines.size == @outdated + @failed
     and (every row in rows {
       if is_outdated(row, memory) { @mentions(row, :outdated) }
     })
     and every row in rows {
-      if is_left_empty(row, memory) { @waiting > 0 or @mentions(row, :failed) }
+      if is_left_unfilled(row, memory) { @waiting > 0 or @mentions(row, :failed) }
     }
 }
 
