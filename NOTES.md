@@ -21,7 +21,7 @@ README.md, under Files, gives the two limits of rule 4. Rule 6 is about runs tha
 - Inputs match by their text alone: `1.0` isn't `1`, and spaces and case count. Quoting, the order of the columns and their headings don't.
 - A cell with only a space in it counts as typed.
 - A row whose inputs are all empty is skipped without a report.
-- A row with fewer cells than the header ends in empty cells. One with more isn't filled, and is reported as failed if its cell is empty.
+- A row with fewer cells than the header ends in empty cells. One with more isn't filled, and is reported as failed whatever its cell holds.
 - An answer is the command's output without its final line endings. It's written as it is, even if a spreadsheet would take it for a formula.
 - A row fails if the command can't start, times out, is killed, exits with a code other than 0, prints nothing or prints something that isn't UTF-8. Rows with the same inputs share one try in each run.
 - The command gets no standard input and no terminal, and has no time limit without `--timeout`. If it's stopped, so is all that it started.

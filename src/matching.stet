@@ -7,14 +7,14 @@ pub type Status =
   | fillable(Text)  // Its cell is empty, and this answer is saved for its inputs.
   | unanswered      // Its cell is empty, and the command has to be run.
   | no_inputs       // Its cell is empty, and so is every input, as in a spacer or a footnote.
-  | misaligned      // Its cell is empty, but it has more cells than the header.
+  | misaligned      // It has more cells than the header, so they may be in the wrong columns.
   | current         // It holds the answer for its inputs.
   | outdated        // It holds an answer for other inputs, or from another command.
   | typed           // It holds something of the client's.
 
 pub fn status(row: Row, memory: Memory) -> Status {
+  if row.has_extra_cells { return :misaligned }
   if row.cell == "" {
-    if row.has_extra_cells { return :misaligned }
     if row.inputs.all(input => input == "") { return :no_inputs }
     return if memory.answers.get(row.inputs) is some(answer) {
       :fillable(answer)
