@@ -70,6 +70,19 @@ def time_out():
     wait_until(lambda: not is_running(int(Path("timeout.pid").read_text())))
 
 
+def leave_a_helper_running():
+    sheet = Path("helper.csv")
+    sheet.write_text("in,out\na,\n")
+
+    # Like a server that's started on first use, the helper keeps the command's standard error.
+    script = "sleep 100 > /dev/null & echo $! > helper.pid; echo 5"
+    try:
+        finish(start(sheet, script, "--timeout", "20s"))
+    finally:
+        os.kill(int(Path("helper.pid").read_text()), signal.SIGKILL)
+    assert sheet.read_text() == "in,out\na,5\n"
+
+
 def slow_save_in_place():
     sheet = Path("slow.csv")
     with sheet.open("w") as client:
@@ -105,5 +118,6 @@ stop_and_resume(signal.SIGKILL, "in,out\na,\nb,\nc,\n")
 stop_and_resume(signal.SIGTERM, "in,out\na,a!\nb,\nc,\n")
 stop_and_resume(signal.SIGHUP, "in,out\na,a!\nb,\nc,\n")
 time_out()
+leave_a_helper_running()
 slow_save_in_place()
 as_many_rows_as_a_spreadsheet_holds()
