@@ -38,3 +38,12 @@ test "an input that no argument can hold fails its row" {
   expect ask(["quote"], ["a\0b"], forever) == :failed("an input has a NUL character in it")
   expect Exec.calls.is_empty()
 }
+
+test "an answer is kept whole, but only the end of a complaint is" {
+  size = each(1, 1_000, 300_000)
+  text = "{"x".repeat(size - 1)}!"
+  steps: List<exec.ScriptStep> = [:stdout("a"), :stderr(text), :sleep(1s), :stdout(text)]
+  expect outcome_for(Script { steps }) == :answered("a{text}")
+  expect outcome_for(Script { code: 1, steps })
+    == :failed("the command exited with 1: {text.last_bytes(1_000)}")
+}
