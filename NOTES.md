@@ -24,7 +24,8 @@ README.md, under Files, gives the two limits of rule 4. Rule 6 is about runs tha
 - A row with fewer cells than the header ends in empty cells. One with more isn't filled, and is reported as failed whatever its cell holds.
 - An answer is the command's output without its final line endings. It's written as it is, even if a spreadsheet would take it for a formula.
 - A row fails if the command can't start, times out, is killed, exits with a code other than 0, prints nothing or prints something that isn't UTF-8. Rows with the same inputs share one try in each run.
-- The command gets no standard input and no terminal, and has no time limit without `--timeout`. If it's stopped, so is all that it started.
+- The command gets no standard input and no terminal, and has no time limit without `--timeout`. If it's stopped, so is all that it started. Once it has exited by itself, what it left running is never stopped. That's waited for if it has the command's standard output, while standard error is closed after a moment.
+- A failed row shows the last line of the command's standard error, up to 1,000 bytes.
 - A command that was cut off before its answer was saved is run again.
 - A cell is outdated if it isn't the answer for its row, but is some answer of this command, or of another command for this column. `12.5` counts as the answer `12.50`, since spreadsheets drop zeros. An answer that's reformatted in any other way counts as typed.
 - A cell that has been seen to be typed isn't called outdated later, as long as each run finds it with the same inputs.

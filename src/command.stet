@@ -11,28 +11,44 @@ pub type Outcome = answered(Text) | failed(reason: Text) | interrupted
 // Each input is one more argument. No shell reads them, so a client's cell can't run anything.
 pub fn ask(words: Words, inputs: Inputs, timeout: Duration) -> Outcome {
   // The program is run once at most, with just these arguments and this time limit.
-  claim never uses programs except [exec.run]
-  claim exec.run.calls.size <= 1
-  claim before exec.run(command, _, limit, _, input, _) {
+  claim never uses programs except [exec.run_streaming]
+  claim exec.run_streaming.calls.size <= 1
+  claim before exec.run_streaming(command, _, limit, input, _, _) {
     has_words(command, words, inputs) and limit == timeout and input is none
   }
 
   claim if result is :answered(answer) {
-    any exec.run returned ran { gave_answer(ran, answer) }
+    any run returned ran { gave_answer(ran, answer) }
   }
 
   if inputs.any(input => input.has(0)) { return :failed("an input has a NUL character in it") }
 
   arguments = copy words[1..] + inputs.map(input => system.decode_file_name(input))
-
-  // If this program is killed, so is all that the command started. Otherwise the next run could be
-  // calculating an answer beside a leftover copy.
-  options = exec.Start { group: :tree_until_exit }
-  ran = exec.run(exec.any_program(words[0], arguments), options, timeout: timeout) catch e {
+  ran = run(exec.any_program(words[0], arguments), timeout) catch e {
     return if e.reason is :canceled { :interrupted } else { :failed("{e}") }
   }
 
   outcome_of(ran)
+}
+
+// Unlike `exec.run`, this keeps only the end of standard error, and doesn't wait for a helper that
+// the command leaves running with that stream open.
+fn run(command: exec.Command, timeout: Duration) -> exec.RunResult {
+  claim if succeeds {
+    any exec.run_streaming returned ran { result.status == ran.status and ran.complete }
+  }
+
+  // If this program is killed, so is all that the command started. Otherwise the next run could be
+  // calculating an answer beside a leftover copy.
+  options = exec.Start { group: :tree_until_exit }
+  var output = List<u8>()
+  ended = exec.run_streaming(command, options, timeout, on_output: chunk => {
+    claim output == old output + chunk
+
+    output.extend(chunk)
+  })
+
+  exec.RunResult { ..ended, unchecked_output: output }
 }
 
 // A command that exec has rejected has no words, and never starts.
