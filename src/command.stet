@@ -13,8 +13,11 @@ pub fn ask(words: Words, inputs: Inputs, timeout: Duration) -> Outcome {
   // The program is run once at most, with just these arguments and this time limit.
   claim never uses programs except [exec.run_streaming]
   claim exec.run_streaming.calls.size <= 1
-  claim before exec.run_streaming(command, _, limit, input, _, _) {
-    has_words(command, words, inputs) and limit == timeout and input is none
+  claim before exec.run_streaming(command, options, limit, input, _, _) {
+    has_words(command, words, inputs)
+      and limit == timeout
+      and input is none
+      and options.input is :default
   }
 
   claim if result is :answered(answer) {

@@ -67,6 +67,11 @@ pub fn Journal.open(path: Path, take memory: Memory) -> Journal {
   // be recognized there after a power cut.
   claim if succeeds { is_synced() }
 
+  // No whole line is ever cut off.
+  claim before io.Appender.cut_to(_, size) {
+    any io.File.read_all returned saved { size <= saved.size and not saved[size..].has('\n') }
+  }
+
   var log = io.open_appender(path, wait: 0s) catch io.Error { reason: :busy, .. } {
     fail Problem.in_use
   }

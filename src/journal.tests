@@ -24,6 +24,19 @@ test "any answer is there after a power cut" (input: Text, value: Text) {
   expect saved_answers() == ["{input}={value}"]
 }
 
+test "a sample with each kind of entry loads" {
+  lines = [
+    `d8e0d173 {"type":"answer","command":["quote"],"inputs":["a"],"column":"cost","value":"5"}`,
+    `8e44bd79 {"type":"typed","column":"cost","inputs":["b"],"value":"free"}`,
+    `e00c239b {"type":"typed","column":"cost","inputs":["c"],"value":"5"}`,
+    `0c0483a9 {"type":"gone","column":"cost","inputs":["c"],"value":"5"}`,
+  ]
+  Fs.files["answers"] = "{lines.join("\n")}\n".bytes
+  expect saved_answers() == ["a=5"]
+  journal = reopen()
+  expect journal.memory.was_typed(["b"], "free") and not journal.memory.was_typed(["c"], "5")
+}
+
 test "entries that are saved together all read back" {
   {
     var journal = reopen()

@@ -148,6 +148,18 @@ test "a save in the instant of the swap is put back" {
   expect_only("edited")
 }
 
+test "a save that changes one byte, anywhere in a long sheet, is put back" {
+  original = "x".repeat(100_000)
+  at = each(0, original.size / 2, original.size - 1)
+  edited = "{original[..at]}y{original[at + 1..]}"
+  file = sheet_holding(original)
+  with FileControl = HastyClient { versions: [edited] } {
+    expect file.replace(original, "new") fails io.Error { reason: :changed, .. }
+  }
+
+  expect_only(edited)
+}
+
 test "a second save, in the instant that the first is put back, is kept beside it" {
   file = sheet_holding("old")
   with FileControl = HastyClient { versions: ["edited", "edited again"] } {
