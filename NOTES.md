@@ -4,6 +4,12 @@
 - **Should an outdated answer be replaced?** A row has no id, so an old answer can't be told for sure from a client who typed the same value. Typed cells have to be preserved, so an outdated cell is reported and left alone. Emptying it has the next run fill it.
 - **How should a client confirm a typed value that looks like an old answer?** A typed cell is remembered by its value and its row's inputs, until a run finds that no row has them. If it then comes back, as after an undo or a run with other `--input` columns, and equals some answer, it's reported as outdated in every run. And while it's remembered, an old answer in a row with the same inputs and value counts as typed. A column of row ids would settle both.
 - **What is "the same command"?** The same words on the command line. A script that has been edited, or that runs from another folder or with other variables, keeps its saved answers. To start afresh, change a word.
+- **Should a disk that can't swap files be refused?** On NFS, a save that comes just after the last comparison is lost without a word. Refusing is safe, but then no sheet there could be filled.
+- **Should a run report an earlier run's fills?** Those of a run that was killed, or that met two disk errors in one update, can be in the sheet and in no report. Saving them first would mend that, and would sometimes report a row twice.
+- **Should an old conflict stop later runs?** They mention its file on standard error and carry on, so they can exit with 0.
+- **How long may an answer be?** There's no limit, so a command that prints without end takes over 1 GB of memory a second. With a limit, just its row would fail.
+- **Should what a command leaves running be stopped?** It isn't, even if its row then times out, so that a command can start a server for later rows.
+- **Should a sheet that belongs to another user be refused?** Unless root fills it, the new file belongs to whoever did, so its old owner keeps only the access that the group, others or an ACL give them.
 
 ## Rules that always hold
 1. An answer goes only into a row whose inputs are exactly those that produced it, by the same command.
@@ -29,7 +35,7 @@ README.md, under Files, gives the two limits of rule 4. Rule 6 is about runs tha
 - A command that was cut off before its answer was saved is run again.
 - A cell is outdated if it isn't the answer for its row, but is some answer of this command, or of another command for this column. `12.5` counts as the answer `12.50`, since spreadsheets drop zeros. An answer that's reformatted in any other way counts as typed.
 - A cell that has been seen to be typed isn't called outdated later, as long as each run finds it with the same inputs.
-- A filled row is reported by its number when it was written, and other rows by their numbers at the end of the run.
-- A sheet that's open for writing, changing or briefly missing is waited for, for 10 seconds. If it can't be updated in the middle of a run, the run carries on and tries later. At the start or the end, that's an error, and the answers stay saved.
+- A filled row is reported by its number when it was written, and other rows by their numbers at the end of the run. If the client saves over an answer during a run, that row is filled, reported and counted again.
+- A sheet that's open for writing, changing or briefly missing is waited for, for 10 seconds, though it has to exist when the run starts. If it can't be updated in the middle of a run, the run carries on and tries later. At the start or the end, that's an error, and the answers stay saved.
 - A damaged line in the saved answers is reported and ignored, so that answer is calculated again if a row needs it.
-- A symbolic link to the sheet is followed, and the answers are kept beside the file that it leads to. If the sheet's name comes to lead elsewhere during a run, that run can't update it. Other hard links keep the old contents. A read-only sheet isn't replaced.
+- A symbolic link to the sheet is followed, and the answers are kept beside the file that it leads to. If the sheet's name comes to lead elsewhere during a run, that run can't update it. Other hard links keep the old contents. A read-only sheet isn't replaced, except by root.
