@@ -112,7 +112,7 @@ type Versions { original: Text, filled: Text }
 
 fn digest(contents: [u8]) -> Text { codec.hex(sha256.sha256(contents)[..16]) }
 
-// Returns none for a file that's missing, is being written or may not be read, as a link may not.
+// Returns none for a file that's missing, being written or denied, as a swapped-out link can be.
 fn digest_of(path: Path) -> Text? {
   contents = read_whole(path) catch io.Error { reason: :missing | :busy | :changed | :denied, .. } {
     return none
