@@ -1,15 +1,8 @@
 # Notes
 
 ## Open questions
-- **Should an outdated answer be replaced?** A row has no id, so an old answer can't be told for sure from a client who typed the same value. Typed cells have to be preserved, so an outdated cell is reported and left alone. Emptying it has the next run fill it.
-- **How should a client confirm a typed value that looks like an old answer?** A typed cell is remembered by its value and its row's inputs, until a run finds that no row has them. If it then comes back, as after an undo or a run with other `--input` columns, and equals some answer, it's reported as outdated in every run. And while it's remembered, an old answer in a row with the same inputs and value counts as typed. A column of row ids would settle both.
-- **What is "the same command"?** The same words on the command line. A script that has been edited, or that runs from another folder or with other variables, keeps its saved answers. To start afresh, change a word.
-- **Should a disk that can't swap files be refused?** On NFS, a save that comes just after the last comparison is lost without a word. Refusing is safe, but then no sheet there could be filled.
-- **Should a run report an earlier run's fills?** Those of a run that was killed, or that met two disk errors in one update, can be in the sheet and in no report. Saving them first would mend that, and would sometimes report a row twice.
 - **Should an old conflict stop later runs?** They mention its file on standard error and carry on, so they can exit with 0.
 - **How long may an answer be?** There's no limit, so a command that prints without end takes over 1 GB of memory a second. With a limit, just its row would fail.
-- **Should what a command leaves running be stopped?** It isn't, even if its row then times out, so that a command can start a server for later rows.
-- **Should a sheet that belongs to another user be refused?** Unless root fills it, the new file belongs to whoever did, so its old owner keeps only the access that the group, others or an ACL give them.
 
 ## Rules that always hold
 1. An answer goes only into a row whose inputs are exactly those that produced it, by the same command.
@@ -19,7 +12,7 @@
 5. What a failed or interrupted command printed is never taken for an answer.
 6. Every row that was filled, is outdated or failed is reported.
 
-README.md, under Files, gives the two limits of rule 4. Rule 6 is about runs that finish. One that fails reports only its fills, and one that's killed may miss its last ones. Fills also go unreported if an update fails after its swap, and the sheet then can't be read or has changed again.
+README.md gives the limits of rule 4 under Files, and those of rule 6 under Limits.
 
 ## Other rules
 - The sheet has to be valid CSV in UTF-8, with or without a byte-order mark. Anything else is refused, not guessed at or repaired.
@@ -30,11 +23,10 @@ README.md, under Files, gives the two limits of rule 4. Rule 6 is about runs tha
 - A row with fewer cells than the header ends in empty cells. One with more isn't filled, and is reported as failed whatever its cell holds.
 - An answer is the command's output without its final line endings. It's written as it is, even if a spreadsheet would take it for a formula.
 - A row fails if the command can't start, times out, is killed, exits with a code other than 0, prints nothing or prints something that isn't UTF-8. Rows with the same inputs share one try in each run.
-- The command gets no standard input and no terminal, and has no time limit without `--timeout`. If it's stopped, so is all that it started. Once it has exited by itself, what it left running is never stopped. That's waited for if it has the command's standard output, while standard error is closed after a moment.
+- The command gets no standard input and no terminal, and has no time limit without `--timeout`. If it's stopped, so is all that it started. What it leaves running when it exits by itself is waited for if it has the command's standard output, while standard error is closed after a moment.
 - A failed row shows the last line of the command's standard error, up to 1,000 bytes.
 - A command that was cut off before its answer was saved is run again.
 - A cell is outdated if it isn't the answer for its row, but is some answer of this command, or of another command for this column. `12.5` counts as the answer `12.50`, since spreadsheets drop zeros. An answer that's reformatted in any other way counts as typed.
-- A cell that has been seen to be typed isn't called outdated later, as long as each run finds it with the same inputs.
 - A filled row is reported by its number when it was written, and other rows by their numbers at the end of the run. If the client saves over an answer during a run, that row is filled, reported and counted again.
 - A sheet that's open for writing, changing or briefly missing is waited for, for 10 seconds, though it has to exist when the run starts. If it can't be updated in the middle of a run, the run carries on and tries later. At the start or the end, that's an error, and the answers stay saved.
 - A damaged line in the saved answers is reported and ignored, so that answer is calculated again if a row needs it.
