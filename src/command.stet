@@ -21,22 +21,36 @@ pub fn ask(words: Words, inputs: Inputs, timeout: Duration) -> Outcome {
   }
 
   claim if result is :answered(answer) {
-    any run returned ran { gave_answer(ran, answer) }
+    any run(_, _, printed) returned ran {
+      ran.unchecked_output == printed and gave_answer(ran, answer)
+    }
   }
 
   if inputs.any(input => input.has(0)) { return :failed("an input has a NUL character in it") }
 
   arguments = copy words[1..] + inputs.map(input => system.decode_file_name(input))
-  ran = run(exec.any_program(words[0], arguments), timeout) catch e {
+  var printed: Printed = proof_only([])
+  ran = run(exec.any_program(words[0], arguments), timeout, edit printed) catch e {
     return if e.reason is :canceled { :interrupted } else { :failed("{e}") }
   }
 
   outcome_of(ran)
 }
 
+// Every chunk of the command's standard output, in order. Only claims read it, so it isn't stored.
+type Printed = ProofOnly<List<u8>>
+
+fn record(edit printed: Printed, chunk: [u8]) {
+  claim printed == old printed + chunk
+
+  printed = proof_only(printed + chunk)
+}
+
 // Unlike `exec.run`, this keeps only the end of standard error, and doesn't wait for a helper that
 // the command leaves running with that stream open.
-fn run(command: exec.Command, timeout: Duration) -> exec.RunResult {
+fn run(command: exec.Command, timeout: Duration, edit printed: Printed) -> exec.RunResult {
+  proved require printed.is_empty()
+  claim if succeeds { result.unchecked_output == printed }
   claim if succeeds {
     any exec.run_streaming returned ran { result.status == ran.status and ran.complete }
   }
@@ -46,8 +60,9 @@ fn run(command: exec.Command, timeout: Duration) -> exec.RunResult {
   options = exec.Start { group: :tree_until_exit }
   var output = List<u8>()
   ended = exec.run_streaming(command, options, timeout, on_output: chunk => {
-    claim output == old output + chunk
+    claim printed == old printed + chunk, output == old output + chunk
 
+    record(edit printed, chunk)
     output.extend(chunk)
   })
 

@@ -18,6 +18,10 @@ test "an answer loses only the line endings after it" {
     == :answered(" a\nb ")
 }
 
+test "an answer keeps the line endings inside it" {
+  expect outcome_for(Script { steps: [:stdout("a\r\nb\rc\r\n")] }) == :answered("a\r\nb\rc")
+}
+
 test "what a failed command printed isn't an answer" {
   expect outcome_for(Script { code: 3, steps: [:stdout("5\n"), :stderr("asking\nno route\n")] })
     == :failed("the command exited with 3: no route")

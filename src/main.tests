@@ -1,4 +1,5 @@
 // These tests run the real main on a simulated machine.
+import csv
 import exec { Script }
 import file_details
 import sim
@@ -45,6 +46,24 @@ fn price() -> u8 {
   0
 }
 
+// A command that prints the files in pieces/, one at a time.
+fn recite() -> u8 {
+  for name in io.list_names("pieces") {
+    io.write_stdout(io.read("pieces/{name}"))
+    _ = tasks.sleep(1ms)
+  }
+
+  0
+}
+
+fn other_program(name: Str) -> u8 {
+  match name {
+    "price" => price()
+    "recite" => recite() catch e { io.report(1, "{e}") }
+    else => quote()
+  }
+}
+
 fn csv_of(rows: Str) -> Text { "zip,kg,cost\n{rows.replace(" ", "\n")}\n" }
 
 // Runs a scene on a machine whose sheet has these rows, which are written with spaces between them.
@@ -54,7 +73,7 @@ fn with_rows(rows: Str, scene: fn()) {
     main,
     autostart: false,
     files: [("s.csv", text)],
-    other_programs: name => if name == "price" { price() } else { quote() },
+    other_programs: other_program,
     scene,
   )
 }
@@ -209,6 +228,51 @@ test "what a command prints can't forge a line of the report or control the term
       "1 filled, 0 outdated, 1 failed",
     ])
     expect run_command("s.csv -c cost -i zip -- rude").stdout == report
+  })
+}
+
+// Drawn bytes are seldom UTF-8, and drawn text seldom has line endings.
+type Fragment = text(Text) | byte(u8) | line_feed | carriage_return
+
+fn Fragment.bytes(self) -> List<u8> {
+  match self {
+    :text(text) => copy text.bytes
+    :byte(byte) => [byte]
+    :line_feed => ['\n']
+    :carriage_return => ['\r']
+  }
+}
+
+type PieceSize = Int where 1 <= it <= 8
+
+// Has `recite` print pieces of these sizes, which may split a character, and then the rest.
+fn fill_by_printing(printed: [u8], sizes: [PieceSize]) -> CommandResult {
+  var rest = printed
+  for index, size in sizes {
+    piece = rest.first_items(size)
+    write_file("pieces/{index.zero_pad(9)}", piece)
+    rest = rest[piece.size..]
+  }
+
+  write_file("pieces/rest", rest)
+  run_command("s.csv -c cost -i zip -- recite")
+}
+
+test "a cell gets all that was printed but the final line endings, in whatever pieces it came" (
+  fragments: List<Fragment>,
+  sizes: List<PieceSize>,
+) with scenarios {
+  with_rows("a,1,", () => {
+    printed = fragments.flat_map(fragment => fragment.bytes())
+    ran = fill_by_printing(printed, sizes)
+    var answer = printed.utf8() else ""
+    while (answer.strip_suffix("\r\n") else answer.strip_suffix("\n")) is some(rest) {
+      answer = rest
+    }
+
+    expect ran.exit_code == if answer == "" { 1 } else { 0 }
+    text = read_file("s.csv") else panic("the sheet is never removed")
+    expect csv.rows(text, ',') == [["zip", "kg", "cost"], ["a", "1", answer]]
   })
 }
 
