@@ -217,6 +217,64 @@ test "--timeout limits each row, and a row that runs out of time is tried again"
   })
 }
 
+const too_long = "failed: the command printed more than 32,000 bytes"
+
+test "a command that keeps printing is stopped at once, and the next run tries its rows again"
+    with scenarios {
+  with_rows("a,2, a,3, a,2,", () => {
+    Exec.register("sh", Script { steps: [:stdout("9\n")] })
+    Exec.register_once("sh", Script { steps: [:stdout("retrying\n".repeat(4_500)), :sleep(1m)] })
+    process = start_command("s.csv -c cost -i kg -- sh")
+    expect process.wait_for_exit(1s) == 1
+    expect process.stdout() == lines([
+      `row 3: filled: "9"`,
+      "row 2: {too_long}",
+      "row 4: {too_long}",
+      "1 filled, 0 outdated, 2 failed",
+    ])
+    expect_rows("a,2, a,3,9 a,2,")
+    expect read_file("s.csv.fill/answers")?.contains("retrying") == false
+
+    report = lines([`row 2: filled: "9"`, `row 4: filled: "9"`, "2 filled, 0 outdated, 0 failed"])
+    expect run_command("s.csv -c cost -i kg -- sh") == CommandResult { stdout: report }
+  })
+}
+
+test "line endings count toward the 32,000 bytes, and standard error doesn't" with scenarios {
+  with_rows("a,32001, a,32000,", () => {
+    for size in [32_001, 32_000] {
+      steps: List<exec.ScriptStep> = [
+        :stderr("note\n".repeat(20_000)),
+        :stdout("5"),
+        :stdout("\n".repeat(size - 1)),
+      ]
+      Exec.register("sh", Script { steps }, ["{size}"])
+    }
+
+    report = lines([`row 3: filled: "5"`, "row 2: {too_long}", "1 filled, 0 outdated, 1 failed"])
+    expect run_command("s.csv -c cost -i kg -- sh")
+      == CommandResult { exit_code: 1, stdout: report }
+  })
+}
+
+test "a command that prints too much is reported for that, and not for its exit code"
+    with scenarios {
+  with_rows("a,32000, a,32001,", () => {
+    for size in [32_000, 32_001] {
+      steps: List<exec.ScriptStep> = [:stdout("x".repeat(size)), :stderr("no route\n")]
+      Exec.register("sh", Script { code: 3, steps }, ["{size}"])
+    }
+
+    report = lines([
+      "row 2: failed: the command exited with 3: no route",
+      "row 3: {too_long}",
+      "0 filled, 0 outdated, 2 failed",
+    ])
+    expect run_command("s.csv -c cost -i kg -- sh")
+      == CommandResult { exit_code: 1, stdout: report }
+  })
+}
+
 test "what a command prints can't forge a line of the report or control the terminal"
     with scenarios {
   with_rows("a,1, b,2,", () => {

@@ -70,6 +70,27 @@ def time_out():
     wait_until(lambda: not is_running(int(Path("timeout.pid").read_text())))
 
 
+def run_away():
+    sheet = Path("runaway.csv")
+    sheet.write_text("in,out\na,\nb,\n")
+
+    # Neither SIGTERM nor a closed pipe would end it. `head` bounds the harm if it isn't stopped.
+    script = """
+        if [ "$1" = b ]; then echo 5; exit; fi
+        trap '' TERM
+        setsid sleep 100 & echo $! > runaway.pid
+        yes | head -c 100000000; wait
+    """
+    report = finish(start(sheet, script, "--timeout", "20s"), 1)
+    assert report.splitlines() == [
+        'row 3: filled: "5"',
+        "row 2: failed: the command printed more than 32,000 bytes",
+        "1 filled, 0 outdated, 1 failed",
+    ], report
+    assert sheet.read_text() == "in,out\na,\nb,5\n"
+    wait_until(lambda: not is_running(int(Path("runaway.pid").read_text())))
+
+
 def leave_a_helper_running():
     sheet = Path("helper.csv")
     sheet.write_text("in,out\na,\n")
@@ -118,6 +139,7 @@ stop_and_resume(signal.SIGKILL, "in,out\na,\nb,\nc,\n")
 stop_and_resume(signal.SIGTERM, "in,out\na,a!\nb,\nc,\n")
 stop_and_resume(signal.SIGHUP, "in,out\na,a!\nb,\nc,\n")
 time_out()
+run_away()
 leave_a_helper_running()
 slow_save_in_place()
 as_many_rows_as_a_spreadsheet_holds()
