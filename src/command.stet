@@ -26,6 +26,14 @@ pub fn ask(words: Words, inputs: Inputs, timeout: Duration) -> Outcome {
     }
   }
 
+  // An answer fits in a cell, and too much output fails its row whatever the exit code.
+  claim if result is :answered(answer) { answer.size <= 32_000 }
+  claim every run(_, _, printed) returned _ {
+    if printed.size > 32_000 {
+      result == :failed("the command printed more than 32,000 bytes")
+    }
+  }
+
   if inputs.any(input => input.has(0)) { return :failed("an input has a NUL character in it") }
 
   arguments = copy words[1..] + inputs.map(input => system.decode_file_name(input))
@@ -61,6 +69,9 @@ fn run(command: exec.Command, timeout: Duration, edit printed: Printed) -> exec.
   var output = List<u8>()
   ended = exec.run_streaming(command, options, timeout, on_output: chunk => {
     claim printed == old printed + chunk, output == old output + chunk
+
+    // Failing here is what stops the command, and keeps the output from growing.
+    claim succeeds == (output.size <= 32_000)
 
     record(edit printed, chunk)
     output.extend(chunk)
