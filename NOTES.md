@@ -2,7 +2,6 @@
 
 ## Open questions
 - **Should an old conflict stop later runs?** They mention its file on standard error and carry on, so they can exit with 0.
-- **How long may an answer be?** There's no limit, so a command that prints without end takes over 1 GB of memory a second. With a limit, just its row would fail.
 
 ## Rules that always hold
 1. An answer goes only into a row whose inputs are exactly those that produced it, by the same command.
@@ -11,6 +10,8 @@
 4. The sheet is never left half written, and a save that the client makes during a run is never lost.
 5. What a failed or interrupted command printed is never taken for an answer.
 6. Every row that was filled, is outdated or failed is reported.
+7. An answer is never cut short or altered: it's saved whole, or its row fails.
+8. However much a command prints, the run's memory doesn't grow with it, and the other rows get filled.
 
 README.md gives the limits of rule 4 under Files, and those of rule 6 under Limits.
 
@@ -22,7 +23,7 @@ README.md gives the limits of rule 4 under Files, and those of rule 6 under Limi
 - A row whose inputs are all empty is skipped without a report.
 - A row with fewer cells than the header ends in empty cells. One with more isn't filled, and is reported as failed whatever its cell holds.
 - An answer is the command's output without its final line endings. It's written as it is, even if a spreadsheet would take it for a formula.
-- A row fails if the command can't start, times out, is killed, exits with a code other than 0, prints nothing or prints something that isn't UTF-8. Rows with the same inputs share one try in each run.
+- A row fails if the command can't start, times out, is killed, exits with a code other than 0, prints nothing, prints too much or prints something that isn't UTF-8. Rows with the same inputs share one try in each run. A command that passes the limit on output only as it's being stopped for a timeout is reported as timed out.
 - The command gets no standard input and no terminal, and has no time limit without `--timeout`. If it's stopped, so is all that it started. What it leaves running when it exits by itself is waited for if it has the command's standard output, while standard error is closed after a moment.
 - A failed row shows the last line of the command's standard error, up to 1,000 bytes.
 - A command that was cut off before its answer was saved is run again.

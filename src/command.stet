@@ -8,6 +8,11 @@ pub type Words = List<Text> where it.size > 0
 
 pub type Outcome = answered(Text) | failed(reason: Text) | interrupted
 
+// The most that a command may print on standard output, including line endings.
+const max_output_bytes = 32_000
+
+type TooLong {}
+
 // Each input is one more argument. No shell reads them, so a client's cell can't run anything.
 pub fn ask(words: Words, inputs: Inputs, timeout: Duration) -> Outcome {
   // The program is run once at most, with just these arguments and this time limit.
@@ -55,11 +60,12 @@ fn record(edit printed: Printed, chunk: [u8]) {
 }
 
 // Unlike `exec.run`, this keeps only the end of standard error, and doesn't wait for a helper that
-// the command leaves running with that stream open.
+// the command leaves running with that stream open. A command that prints too much is stopped, and
+// its result isn't `complete`.
 fn run(command: exec.Command, timeout: Duration, edit printed: Printed) -> exec.RunResult {
   proved require printed.is_empty()
   claim if succeeds { result.unchecked_output == printed }
-  claim if succeeds {
+  claim if succeeds and result.complete {
     any exec.run_streaming returned ran { result.status == ran.status and ran.complete }
   }
 
@@ -75,7 +81,10 @@ fn run(command: exec.Command, timeout: Duration, edit printed: Printed) -> exec.
 
     record(edit printed, chunk)
     output.extend(chunk)
-  })
+    if output.size > max_output_bytes { fail TooLong {} }
+  }) catch TooLong(_) {
+    exec.RunResult { status: :too_large }
+  }
 
   exec.RunResult { ..ended, unchecked_output: output }
 }
@@ -104,9 +113,15 @@ spec fn is_without_line_endings(kept: [u8], whole: [u8]) -> Bool {
 fn outcome_of(ran: exec.RunResult) -> Outcome {
   claim if result is :answered(answer) { gave_answer(ran, answer) }
 
-  // A command that succeeds isn't refused if it printed any text.
+  // A command that succeeds isn't refused if it printed some text, and not too much.
   claim if ran.status == :exited(0) and ran.complete and is_utf8(ran.unchecked_output) {
-    result is :answered(_) or every byte in ran.unchecked_output { byte is '\r' | '\n' }
+    result is :answered(_)
+      or ran.unchecked_output.size > 32_000
+      or every byte in ran.unchecked_output { byte is '\r' | '\n' }
+  }
+
+  if ran.unchecked_output.size > max_output_bytes {
+    return :failed("the command printed more than {max_output_bytes.with_commas()} bytes")
   }
 
   output = ran.output_if_ok() else return :failed(describe_failure(ran))

@@ -46,8 +46,33 @@ test "an input that no argument can hold fails its row" {
 test "an answer is kept whole, but only the end of a complaint is" {
   size = each(1, 1_000, 300_000)
   text = "{"x".repeat(size - 1)}!"
-  steps: List<exec.ScriptStep> = [:stdout("a"), :stderr(text), :sleep(1s), :stdout(text)]
-  expect outcome_for(Script { steps }) == :answered("a{text}")
+  rest = text.last_bytes(31_999)
+  steps: List<exec.ScriptStep> = [:stdout("a"), :stderr(text), :sleep(1s), :stdout(rest)]
+  expect outcome_for(Script { steps }) == :answered("a{rest}")
   expect outcome_for(Script { code: 1, steps })
     == :failed("the command exited with 1: {text.last_bytes(1_000)}")
+}
+
+type PieceSize = Int where 0 <= it <= 20_000
+
+test "a command is stopped at the piece that takes it past 32,000 bytes, and not before" (
+  sizes: List<PieceSize>,
+  is_deaf: Bool,
+) {
+  var steps = List<exec.ScriptStep>(), total = 0, pauses = 0
+  for size in sizes {
+    steps.append([:stdout("x".repeat(size)), :sleep(1m)])
+    total += size
+    if total <= 32_000 { pauses += 1 }
+  }
+
+  Exec.register("quote", Script { steps, ignores_signals: is_deaf })
+  start = Clock.monotonic()
+  expect ask(["quote"], ["a"], forever) == match total {
+    0 => :failed("the command printed no answer")
+    1..=32_000 => :answered("x".repeat(total))
+    else => :failed("the command printed more than 32,000 bytes")
+  }
+
+  expect Clock.monotonic() - start < 1m * pauses + 2s
 }

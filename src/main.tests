@@ -1,4 +1,5 @@
 // These tests run the real main on a simulated machine.
+import crc
 import csv
 import exec { Script }
 import file_details
@@ -272,6 +273,19 @@ test "a command that prints too much is reported for that, and not for its exit 
     ])
     expect run_command("s.csv -c cost -i kg -- sh")
       == CommandResult { exit_code: 1, stdout: report }
+  })
+}
+
+test "a longer answer that was saved before there was a limit is still used" with scenarios {
+  with_rows("a,1,", () => {
+    value = "x".repeat(40_000)
+    entry = `{"type":"answer","command":["quote"],"inputs":["a","1"],"column":"cost","value":"`
+      + value
+      + `"}`
+    write_file("s.csv.fill/answers", "{Int(crc.crc32(0, entry)).hex(8)} {entry}\n")
+    expect fill().exit_code == 0
+    expect_rows("a,1,{value}")
+    expect asked().is_empty()
   })
 }
 
