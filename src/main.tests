@@ -423,19 +423,21 @@ test "a conflict stops a run that still has work to do" with scenarios {
   })
 }
 
-test "a version that was set aside is mentioned until it's removed" with scenarios {
+test "a version that was set aside is mentioned, and needs attention, until it's removed"
+    with scenarios {
   with_rows("a,1,", () => {
     for name in ["s.csv.conflict-2.csv", "t.csv.conflict-1.csv", "s.csv.conflict-1.csv.bak"] {
       write_file(name, "their other version")
     }
 
     ran = fill()
-    expect ran.exit_code == 0
+    expect ran.exit_code == 1
+    expect ran.stdout == lines([`row 2: filled: "a/1"`, "1 filled, 0 outdated, 0 failed"])
     expect ran.stderr
       == "sheetfill: a version of the sheet was set aside as s.csv.conflict-2.csv, "
         + "so compare the two and then remove it\n"
     remove_file("s.csv.conflict-2.csv")
-    expect fill().stderr == ""
+    expect fill() == CommandResult { stdout: "0 filled, 0 outdated, 0 failed\n" }
   })
 }
 
