@@ -5,6 +5,7 @@ import sockets
 import ./command
 import ./filling { Job }
 import ./sheet { Columns }
+import ./sheet_file { SheetFile }
 
 // Fills the empty cells of a CSV column with what a command prints for each row. Put -- before the
 // command. Answers are saved in SHEET.fill, so a later run carries on from this one.
@@ -33,6 +34,12 @@ fn run(options: Options) -> u8 {
 
   claim (filling.fill failed _ and result == 2) or any filling.fill returned report {
     result == if report.outdated + report.failed + report.waiting == 0 { 0 } else { 1 }
+  }
+
+  // A run is only clean if it has looked for versions that were set aside, and found none.
+  claim if result == 0 {
+    SheetFile.kept_versions returned _
+      and every SheetFile.kept_versions returned names { names.is_empty() }
   }
 
   job = Job {
