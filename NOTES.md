@@ -1,7 +1,7 @@
 # Notes
 
 ## Open questions
-- **Should an old conflict stop later runs?** They mention its file on standard error and carry on, so they can exit with 0.
+None.
 
 ## Rules that always hold
 1. An answer goes only into a row whose inputs are exactly those that produced it, by the same command.
@@ -12,6 +12,7 @@
 6. Every row that was filled, is outdated or failed is reported.
 7. An answer is never cut short or altered: it's saved whole, or its row fails.
 8. However much a command prints, the run's memory doesn't grow with it, and the other rows get filled.
+9. A run that finds a version set aside never exits with 0.
 
 README.md gives the limits of rule 4 under Files, and those of rule 6 under Limits.
 
@@ -30,5 +31,6 @@ README.md gives the limits of rule 4 under Files, and those of rule 6 under Limi
 - A cell is outdated if it isn't the answer for its row, but is some answer of this command, or of another command for this column. `12.5` counts as the answer `12.50`, since spreadsheets drop zeros. An answer that's reformatted in any other way counts as typed.
 - A filled row is reported by its number when it was written, and other rows by their numbers at the end of the run. If the client saves over an answer during a run, that row is filled, reported and counted again.
 - A sheet that's open for writing, changing or briefly missing is waited for, for 10 seconds, though it has to exist when the run starts. If it can't be updated in the middle of a run, the run carries on and tries later. At the start or the end, that's an error, and the answers stay saved.
+- A run looks for versions that were set aside once, as it starts. Removing one during the run doesn't change its exit code.
 - A damaged line in the saved answers is reported and ignored, so that answer is calculated again if a row needs it.
 - A symbolic link to the sheet is followed, and the answers are kept beside the file that it leads to. If the sheet's name comes to lead elsewhere during a run, that run can't update it. Other hard links keep the old contents. A read-only sheet isn't replaced, except by root.

@@ -67,10 +67,14 @@ pub fn fill(path: Path, take job: Job) -> Report {
   }
 
   claim if succeeds { result.waiting == 0 or is_stopping returned true }
+  claim if succeeds {
+    SheetFile.kept_versions returned _
+      and every SheetFile.kept_versions returned names { result.set_aside == names.size }
+  }
 
   file = SheetFile.open(path)
   journal = Journal.open("{file.folder}/answers", Memory.new(job.command, job.columns.target))
-  mention_conflicts(file)
+  set_aside = mention_conflicts(file)
   var run = Run { job, file, journal }
   run.update_sheet()
   var has_work = run.has_work()
@@ -89,15 +93,19 @@ pub fn fill(path: Path, take job: Job) -> Report {
     has_work = run.has_work()
   }
 
-  run.print_report()
+  Report { ..run.print_report(), set_aside }
 }
 
-// The run that set a version aside may have been killed before it could say so.
-fn mention_conflicts(file: SheetFile) {
-  for name in tasks.uncanceled(forever, () => file.kept_versions()) {
+// The run that set a version aside may have been killed before it could say so. Returns how many
+// versions there are.
+fn mention_conflicts(file: SheetFile) -> Size {
+  names = tasks.uncanceled(forever, () => file.kept_versions())
+  for name in names {
     advice: LogLine = "compare the two and then remove it"
     Log.line("sheetfill: a version of the sheet was set aside as {name}, so {advice}")
   }
+
+  names.size
 }
 
 // The latest fills were chosen for the rows and the answers that the run has now.

@@ -11,6 +11,7 @@ pub data Report {
   failed: Size = 0,
   typed: Size = 0,
   waiting: Size = 0,
+  set_aside: Size = 0,  // versions of the sheet that conflicts have left beside it
 }
 
 type Kind = filled | outdated | failed
@@ -95,7 +96,9 @@ fn Report.add_failed(edit self, row: Row, reason: Str) {
   @lines.push(line(row.number, :failed, reason))
 }
 
-pub fn Report.needs_attention(self) -> Bool { @outdated > 0 or @failed > 0 or @waiting > 0 }
+pub fn Report.needs_attention(self) -> Bool {
+  @outdated > 0 or @failed > 0 or @waiting > 0 or @set_aside > 0
+}
 
 pub fn Report.summary(self, filled: Int) -> Text {
   var summary = "{filled} filled, {@outdated} outdated, {@failed} failed"
