@@ -532,6 +532,24 @@ test "the rows that are reported as filled are those that were, whichever disk c
   })
 }
 
+test "a conflict fails its run and isn't lost, whichever two disk calls in a row fail"
+    with scenarios {
+  with_rows("a,1, b,2, c,3,", () => {
+    process = start_command(usual_arguments)
+    wait(25s)
+    write_file("s.csv.fill/spare-0-1", "their other version")
+    calls = each(0..=most_disk_calls)
+    main_host().edit_disk((edit disk) => disk.failing_calls = [calls, 0])
+    expect process.wait_for_exit(1h) == 2
+    has_failed = main_host().edit_disk(disk => replace(edit disk.failing_calls, []).size < 2)
+    expect not has_failed or calls < most_disk_calls  // So no call was left out.
+
+    ran = fill()
+    expect ran.exit_code != 0 and ran.stderr.contains("s.csv.conflict-1.csv")
+    expect read_file("s.csv.conflict-1.csv") == "their other version"
+  })
+}
+
 test "of two runs at once, one does the work and the other is refused" with scenarios {
   with_rows("a,1, b,2,", () => {
     runs = simulate(only: [], () => tasks.map_index(2, _ => fill()))
