@@ -203,6 +203,9 @@ fn SheetFile.discard(self, spare: Path) {
 }
 
 fn SheetFile.keep_beside(self, spare: Path) -> Path {
+  // A run carries on after a disk error, so the spare has to be there for the next `recover`.
+  claim if fails { last io.exists(spare) returned true }
+
   var number = 1
   loop {
     kept: Path = "{@path}.conflict-{number}.csv"
