@@ -32,5 +32,6 @@ README.md gives the limits of rule 4 under Files, and those of rule 6 under Limi
 - A filled row is reported by its number when it was written, and other rows by their numbers at the end of the run. If the client saves over an answer during a run, that row is filled, reported and counted again.
 - A sheet that's open for writing, changing or briefly missing is waited for, for 10 seconds, though it has to exist when the run starts. If it can't be updated in the middle of a run, the run carries on and tries later. At the start or the end, that's an error, and the answers stay saved.
 - A run looks for versions that were set aside once, as it starts. Removing one during the run doesn't change its exit code.
+- If the disk can't tell whether a version was set aside, the run stops for the conflict anyway. The file that it names may then only appear in the next run.
 - A damaged line in the saved answers is reported and ignored, so that answer is calculated again if a row needs it.
 - A symbolic link to the sheet is followed, and the answers are kept beside the file that it leads to. If the sheet's name comes to lead elsewhere during a run, that run can't update it. Other hard links keep the old contents. A read-only sheet isn't replaced, except by root.

@@ -216,7 +216,8 @@ fn SheetFile.keep_beside(self, spare: Path) -> Path {
       }
 
       // If it moved and only its sync failed, no later `recover` could report the conflict.
-      if io.exists(spare) { fail e }
+      is_known_to_remain = io.exists(spare) catch _ { false }
+      if is_known_to_remain { fail e }
     }
 
     return kept
