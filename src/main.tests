@@ -4,6 +4,7 @@ import csv
 import exec { Script }
 import file_details
 import sim
+import system
 import tasks
 import unix
 import server/scenarios {
@@ -438,6 +439,44 @@ test "a version that was set aside is mentioned, and needs attention, until it's
         + "so compare the two and then remove it\n"
     remove_file("s.csv.conflict-2.csv")
     expect fill() == CommandResult { stdout: "0 filled, 0 outdated, 0 failed\n" }
+  })
+}
+
+table Link   | path: Str           | target: Str {
+  from_above | "link.csv"          | "client/s.csv"
+  from_aside | "mine/s.csv"        | "../client/s.csv"
+  absolute   | "mine/absolute.csv" | "/here/client/s.csv"
+  to_a_link  | "mine/link.csv"     | "../link.csv"
+  beside     | "client/link.csv"   | "s.csv"
+}
+
+test "a version that was set aside is mentioned by whatever name the sheet is given"
+    with scenarios {
+  with_rows("a,1,", () => {
+    write_file("client/s.csv", csv_of("a,1,"))
+    main_host().run_function(() => {
+      io.make_folders("mine")
+      for link in Link.all {
+        file_details.make_symlink(system.any_path(link.target), system.any_path(link.path))
+      }
+    })
+
+    names: List<Str> = Link.all.map(link => link.path) + ["client/s.csv"]
+    write_file("client/s.csv.fill/spare-0-1", "their other version")
+    expect run_command("{each(names)} -c cost -i zip -- quote").exit_code == 2
+    expect read_file("client/s.csv.conflict-1.csv") == "their other version"
+
+    for name in names {
+      ran = run_command("{name} -c cost -i zip -- quote")
+      expect ran.exit_code == 1 and ran.stderr.contains("set aside as s.csv.conflict-1.csv")
+    }
+
+    expect read_file("client/s.csv") == csv_of("a,1,a")
+
+    // Beside a link, it's a version of some other sheet.
+    main_host().run_function(() => io.rename("client/s.csv.conflict-1.csv", "s.csv.conflict-1.csv"))
+    expect run_command("link.csv -c cost -i zip -- quote")
+      == CommandResult { stdout: "0 filled, 0 outdated, 0 failed\n" }
   })
 }
 
