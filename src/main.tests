@@ -480,6 +480,17 @@ test "a version that was set aside is mentioned by whatever name the sheet is gi
   })
 }
 
+test "a version that was set aside is mentioned in a folder that can't be listed" with scenarios {
+  with_rows("a,1,", () => {
+    write_file("drop/s.csv", csv_of("a,1,"))
+    write_file("drop/s.csv.conflict-1.csv", "their other version")
+    main_host().run_function(() => file_details.chmod("drop", 0o300))
+    ran = run_command("drop/s.csv -c cost -i zip -- quote")
+    expect ran.exit_code == 1 and ran.stderr.contains("set aside as s.csv.conflict-1.csv")
+    expect read_file("drop/s.csv") == csv_of("a,1,a")
+  })
+}
+
 test "a sheet that's missing for a moment is waited for" with scenarios {
   with_rows("a,1,", () => {
     process = start_command(usual_arguments)
