@@ -79,6 +79,20 @@ test "if the client has saved again since, both of their versions are kept" {
   expect io.read_text("s.csv.conflict-2.csv") == "edited"
 }
 
+test "every version that conflicts have set aside is found, whether or not its folder can be listed" {
+  io.make_folders("client")
+  io.save("client/s.csv", "edited again")
+  file_details.chmod("client", each(0o700, 0o300))
+  file = SheetFile.open("client/s.csv")
+  var kept = List<Text>()
+  for _ in 0..12 {
+    expect file.kept_versions().map(name => "client/{name}").sorted() == kept.sorted()
+    io.save(file.spare(Versions { original: digest("old"), filled: digest("new") }), "edited")
+    expect file.recover() fails Conflict { .. }
+    kept.push("client/s.csv.conflict-{kept.size + 1}.csv")
+  }
+}
+
 const most_changes = 20
 
 test "a power cut leaves one whole version, which is the new one once `replace` has returned" {
