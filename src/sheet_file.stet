@@ -202,13 +202,15 @@ fn SheetFile.discard(self, spare: Path) {
   io.remove(spare)
 }
 
+fn SheetFile.kept_version(self, number: Int) -> Path { "{@path}.conflict-{number}.csv" }
+
 fn SheetFile.keep_beside(self, spare: Path) -> Path {
   // A run carries on after a disk error, so the spare has to be there for the next `recover`.
   claim if fails { last io.exists(spare) returned true }
 
   var number = 1
   loop {
-    kept: Path = "{@path}.conflict-{number}.csv"
+    kept = @kept_version(number)
     io.rename_new(spare, kept) catch e {
       if e.reason is :exists {
         number += 1
@@ -229,10 +231,13 @@ pub fn SheetFile.kept_versions(self) -> List<Text> {
   claim never uses files except [files.read]
 
   sheet_name = @path.name() else panic("a regular file has a name")
+  prefix = "{system.decode_file_name(sheet_name.bytes)}.conflict-"
   names = io.list_names(@path.parent() else ".") catch io.Error { reason: :denied, .. } {
-    return []  // A drop folder can be written to, but not listed.
+    // A drop folder can be written to, but not listed, so try the numbers in turn.
+    var count = 0
+    while io.exists(@kept_version(count + 1)) { count += 1 }
+    return List.filled_by(count, index => "{prefix}{index + 1}.csv")
   }
 
-  prefix = "{system.decode_file_name(sheet_name.bytes)}.conflict-"
   names.filter(name => name.strip_prefix(prefix)?.strip_suffix(".csv")?.to_u64() is not none)
 }
