@@ -44,6 +44,11 @@ fn price() -> u8 {
   zip = Zip.from_name("{zip_name}") else panic("the zip is one of the model's")
   Witness.note("{carrier.name}/{zip.name}")
   _ = tasks.sleep(command_time)
+  if zip is :noisy {
+    Console.print("x".repeat(32_000))
+    return 0
+  }
+
   Console.print(model.price_of(carrier, zip) else return io.report(3, "no route"))
   0
 }
@@ -424,6 +429,10 @@ test "a conflict stops a run that still has work to do" with scenarios {
   })
 }
 
+fn mention_of(name: Str) -> Text {
+  "sheetfill: a version of the sheet was set aside as {name}, so compare the two and then remove it\n"
+}
+
 test "a version that was set aside is mentioned, and needs attention, until it's removed"
     with scenarios {
   with_rows("a,1,", () => {
@@ -434,9 +443,7 @@ test "a version that was set aside is mentioned, and needs attention, until it's
     ran = fill()
     expect ran.exit_code == 1
     expect ran.stdout == lines([`row 2: filled: "a/1"`, "1 filled, 0 outdated, 0 failed"])
-    expect ran.stderr
-      == "sheetfill: a version of the sheet was set aside as s.csv.conflict-2.csv, "
-        + "so compare the two and then remove it\n"
+    expect ran.stderr == mention_of("s.csv.conflict-2.csv")
     remove_file("s.csv.conflict-2.csv")
     expect fill() == CommandResult { stdout: "0 filled, 0 outdated, 0 failed\n" }
   })
@@ -743,7 +750,13 @@ fn cause(crash: Crash) {
 }
 
 type CommandCount = Int where 0 <= it < Zip.all.size
-type Step = change(Edit) | run(Carrier) | run_and_crash(Carrier, Crash, after: CommandCount)
+
+type Step =
+  | change(Edit)
+  | set_aside
+  | remove_set_aside
+  | run(Carrier)
+  | run_and_crash(Carrier, Crash, after: CommandCount)
 
 fn compare_with_model(steps: [Step]) {
   with_rows("", () => {
@@ -755,10 +768,19 @@ fn compare_with_model(steps: [Step]) {
           expected.edit_sheet(change)
           save_rows(expected.text())
         }
+        :set_aside => {
+          expected.has_version_set_aside = true
+          write_file("s.csv.conflict-1.csv", "their other version")
+        }
+        :remove_set_aside => if replace(edit expected.has_version_set_aside, false) {
+          remove_file("s.csv.conflict-1.csv")
+        }
         :run(carrier) => {
           ran = run_command(arguments_for(carrier))
           _ = expected.ask(carrier)
-          expect Ending(ran.exit_code, ran.stdout) == expected.finish(carrier) and ran.stderr == ""
+          expect Ending(ran.exit_code, ran.stdout) == expected.finish(carrier)
+          expect ran.stderr
+            == if expected.has_version_set_aside { mention_of("s.csv.conflict-1.csv") } else { "" }
         }
         :run_and_crash(carrier, crash, after) => {
           process = start_command(arguments_for(carrier))

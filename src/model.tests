@@ -1,19 +1,20 @@
 // A plain model of a sheet and its runs, written from NOTES.md. main.tests compares the two.
 
 // With so few zips, rows often share their inputs, or get back those that they once had.
-pub type Zip = a | b | c | bad
+// The command exits with 3 for `bad`, and prints too much for `noisy`.
+pub type Zip = a | b | c | bad | noisy
 
 // Each carrier is a different command.
 pub type Carrier = ground | air
 
 // Prices repeat, between zips and between carriers.
 pub table price_of(carrier: Carrier, zip: Zip) -> Str? {
-  _       | :bad     => none
-  :ground | :a or :b => "5"
-  :ground | :c       => "7"
-  :air    | :a       => "7"
-  :air    | :b       => "5"
-  :air    | :c       => "9"
+  _       | :bad or :noisy => none
+  :ground | :a or :b       => "5"
+  :ground | :c             => "7"
+  :air    | :a             => "7"
+  :air    | :b             => "5"
+  :air    | :c             => "9"
 }
 
 pub table Typed | text: Str {
@@ -40,6 +41,7 @@ pub type Model {
   saved: List<(Carrier, Zip)> = [],
   seen_typed: List<(Zip, Text)> = [],
   pub readonly asked: List<Text> = [],
+  pub has_version_set_aside: Bool = false,
 }
 
 pub fn Model.new() -> Model {
@@ -88,7 +90,7 @@ pub fn Model.ask(edit self, carrier: Carrier, limit: Int = Zip.all.size) -> Bool
   for ended, zip in questions {
     @asked.push("{carrier.name}/{zip.name}")
     if ended == limit { return false }
-    if zip is not :bad { @saved.push((carrier, zip)) }
+    if price_of(carrier, zip) is not none { @saved.push((carrier, zip)) }
   }
 
   true
@@ -125,7 +127,13 @@ pub fn Model.finish(edit self, carrier: Carrier) -> Ending {
       @rows[index] = filled
     } else if row.cell == "" {
       failed += 1
-      problems.push("{start}: failed: the command exited with 3: no route\n")
+      reason = if row.zip is :noisy {
+        "printed more than 32,000 bytes"
+      } else {
+        "exited with 3: no route"
+      }
+
+      problems.push("{start}: failed: the command {reason}\n")
     } else if @answer(carrier, row.zip) == row.cell {
       continue
     } else if (row.is_answer or @is_any_answer(row.cell)) and not was_typed {
@@ -139,6 +147,6 @@ pub fn Model.finish(edit self, carrier: Carrier) -> Ending {
 
   var summary = "{fills.size} filled, {problems.size - failed} outdated, {failed} failed"
   if typed > 0 { summary += ", {typed} typed by hand" }
-  exit_code = if problems.is_empty() { 0 } else { 1 }
+  exit_code = if problems.is_empty() and not @has_version_set_aside { 0 } else { 1 }
   Ending(exit_code, "{fills.join("")}{problems.join("")}{summary}\n")
 }
