@@ -33,12 +33,8 @@ fn run(options: Options) -> u8 {
   }
 
   claim (filling.fill failed _ and result == 2) or any filling.fill returned report {
-    result
-      == if report.outdated + report.failed + report.waiting + report.set_aside == 0 {
-        0
-      } else {
-        1
-      }
+    problems = report.outdated + report.failed + report.waiting + report.set_aside
+    result == if problems == 0 { 0 } else { 1 }
   }
 
   // A run is only clean if it has looked for versions that were set aside, and found none.
