@@ -25,6 +25,7 @@ type Run {
   rows: List<Row> = [],                 // as they were last read, before any answers went in
   failures: Map<Inputs, Text> = Map(),  // These aren't saved, so the next run tries them again.
   filled_count: Int = 0,
+  repeated_key: Text? = none,  // the last that was mentioned
 }
   claim @journal.memory.command == @job.command
 
@@ -239,6 +240,7 @@ fn Run.try_to_update_sheet(edit self) {
   @file.recover()
   original = @file.read()
   current = Sheet.parse(original, @job.columns)
+  if current.repeated_keys.first() is some(key) { @mention_repeated(key) }
   typed = matching.newly_typed(current.rows, @journal.memory)
   gone = @journal.memory.gone_from(current.rows)
   news = typed.map(cell => Entry.typed(cell)) + gone.map(cell => Entry.gone(cell))
@@ -257,6 +259,12 @@ fn Run.try_to_update_sheet(edit self) {
 
   @print_fills(fills)
   @rows = current.rows
+}
+
+fn Run.mention_repeated(edit self, key: Str) {
+  if @repeated_key == key { return }
+  Log.line("sheetfill: the key {key} is repeated, so its rows are handled as if they had none")
+  @repeated_key = key
 }
 
 spec fn printed_for(fills: [Fill]) -> [u8] {

@@ -1,4 +1,4 @@
-// sheetfill SHEET --column NAME --input NAME... -- COMMAND...
+// sheetfill SHEET --column NAME --input NAME... [--key NAME] -- COMMAND...
 import cli
 import io
 import sockets
@@ -13,21 +13,28 @@ data Options {
   sheet: cli.File,         // the CSV file, whose first row has the headings
   column: Text,            // the heading of the column to fill
   inputs: List<Text>,      // a column whose cell is added to the command's arguments
+  key: Text?,              // a column that names each row
   timeout: Duration?,      // how long the command may take for one row, such as 90s
   command: command.Words,  // the program, and any arguments that come before the inputs
 }
   where inputs.size > 0, "--input is needed",
     not inputs.has(column), "the column to fill can't also be an input",
+    key != column, "the column to fill can't also be the key",
     (timeout else forever) > 0s, "--timeout has to be more than 0s"
 
 Options is cli.Cli {
-  sheet as "SHEET", column as "-c --column NAME", inputs as "-i --input NAME", command as "COMMAND"
+  sheet as "SHEET",
+  column as "-c --column NAME",
+  inputs as "-i --input NAME",
+  key as "--key NAME",
+  command as "COMMAND"
 }
 
 fn run(options: Options) -> u8 {
   claim before filling.fill(_, job) {
     job.columns.target == options.column
       and job.columns.inputs == options.inputs
+      and job.columns.key == options.key
       and job.command == options.command
       and job.timeout == (options.timeout else forever)
   }
@@ -44,7 +51,7 @@ fn run(options: Options) -> u8 {
   }
 
   job = Job {
-    columns: Columns { target: options.column, inputs: options.inputs },
+    columns: Columns { target: options.column, inputs: options.inputs, key: options.key },
     command: options.command,
     timeout: options.timeout else forever,
   }

@@ -373,6 +373,8 @@ table Mistake | arguments: Str                               | message: Str {
   no_input    | "s.csv -c cost -- quote"                     | "--input is needed"
   no_command  | "s.csv -c cost -i zip"                       | "COMMAND"
   circular    | "s.csv -c cost -i cost -- quote"             | "can't also be an input"
+  no_key      | "s.csv -c cost -i zip --key id -- quote"     | "no column named id"
+  filled_key  | "s.csv -c cost -i zip --key cost -- quote"   | "can't also be the key"
   no_time     | "s.csv -c cost -i zip --timeout 0s -- quote" | "more than 0s"
 }
 
@@ -385,6 +387,16 @@ test "a mistake in the arguments runs nothing and changes nothing" with scenario
 
     expect_rows("a,1,")
     expect asked().is_empty()
+  })
+}
+
+test "the first repeated key is named once, and its rows are filled as usual" with scenarios {
+  with_rows("a,1, b,2, b,3, a,4,", () => {
+    ran = run_command("--key zip {usual_arguments}")
+    expect ran.exit_code == 0
+    expect ran.stderr
+      == "sheetfill: the key a is repeated, so its rows are handled as if they had none\n"
+    expect_rows("a,1,a/1 b,2,b/2 b,3,b/3 a,4,a/4")
   })
 }
 

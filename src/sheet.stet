@@ -2,8 +2,9 @@
 import csv
 import ./sheet_text { cell, grid, is_filled, position }
 
-// The headings of the column to fill, and of the columns that the command is given.
-pub data Columns { target: Text, inputs: List<Text> }
+// The headings of the column to fill, of the columns that the command is given, and of the one that
+// names each row.
+pub data Columns { target: Text, inputs: List<Text>, key: Text? = none }
 
 // A row's cells in the input columns, in the order that the command gets them.
 pub type Inputs = List<Text>
@@ -11,13 +12,19 @@ pub type Inputs = List<Text>
 pub data Row {
   number: Size,  // as a spreadsheet shows it, so the header is row 1
   inputs: Inputs,
-  cell: Text,                     // in the column to fill
+  cell: Text,  // in the column to fill
   has_extra_cells: Bool = false,  // A stray comma may have moved its cells to the wrong columns.
+  key: Text? = none,  // It's none if it's empty or repeated, or the row has extra cells.
 }
 
 pub data Fill { row_number: Size, answer: Text }
 
-pub type Sheet { pub readonly text: Str, pub readonly target: Size, pub readonly rows: List<Row> }
+pub type Sheet {
+  pub readonly text: Str,
+  pub readonly target: Size,
+  pub readonly rows: List<Row>,
+  pub readonly repeated_keys: List<Text>,  // in the order of their highest rows
+}
   claim has_unique_numbers(@rows), grid(@text).size == @rows.size + 1
 
 pub spec fn has_unique_numbers(rows: [Row]) -> Bool {
@@ -57,6 +64,7 @@ pub Problem is Shown {
 }
 
 pub fn Sheet.parse(bytes: [u8], columns: Columns) -> Sheet {
+  from bytes
   claim if succeeds {
     result.text.bytes == bytes
       and are_rows_of(result.rows, bytes, columns)
@@ -68,6 +76,7 @@ pub fn Sheet.parse(bytes: [u8], columns: Columns) -> Sheet {
   header: List<Text> = if next_row(edit reader) { reader.row } else { [] }
   target = find_column(header, columns.target)
   inputs = columns.inputs.map(name => find_column(header, name))
+  key_column = columns.key.map(name => find_column(header, name))
 
   var rows = List<Row>()
   while next_row(edit reader) {
@@ -81,15 +90,42 @@ pub fn Sheet.parse(bytes: [u8], columns: Columns) -> Sheet {
     }
 
     cells = reader.row
+    has_extra_cells = cells.size > header.size
+    key = key_column.map(column => cell_at(cells, column))
     rows.push(Row {
       number: reader.row_number,
       inputs: inputs.map(column => cell_at(cells, column)),
       cell: cell_at(cells, target),
-      has_extra_cells: cells.size > header.size,
+      has_extra_cells,
+      key: if has_extra_cells or key == "" { none } else { key },
     })
   }
 
-  Sheet { text, target, rows }
+  repeated_keys = drop_repeated_keys(edit rows)
+  Sheet { text, target, rows, repeated_keys }
+}
+
+// Takes each key that several rows share from all of them, and returns those keys.
+fn drop_repeated_keys(edit rows: List<Row>) -> List<Text> {
+  repeated = find_repeated_keys(rows)
+  var in_order = Set<Text>()
+  for edit row in rows {
+    if row.key is some(key) and repeated.has(key) {
+      in_order.add(key)
+      row.key = none
+    }
+  }
+
+  in_order.keys()
+}
+
+fn find_repeated_keys(rows: [Row]) -> Set<Text> {
+  var seen = Set<Str>(), repeated = Set<Text>()
+  for row in rows {
+    if row.key is some(key) and not seen.add(key) { repeated.add(key) }
+  }
+
+  repeated
 }
 
 fn next_row(edit reader: csv.Reader) -> Bool {

@@ -26,6 +26,24 @@ test "a short row ends in empty cells, and a long one is marked" {
   expect with_answer("zip,kg,note,cost\na,1\n", 2, "7") == "zip,kg,note,cost\na,1,,7\n"
 }
 
+fn keyed_by(key: Str, text: Str) -> Sheet { Sheet.parse(text, Columns { ..columns, key }) }
+
+test "a key is a cell's exact text, and may be an input" {
+  sheet = keyed_by("zip", "zip,kg,cost\n1\n1.0\na\nA\n\"a \"\n ,\n")
+  expect sheet.rows.map(row => row.key) == ["1", "1.0", "a", "A", "a ", " "]
+}
+
+test "a row has no key if it's empty or repeated, or the row has extra cells" {
+  sheet = keyed_by("zip", "zip,kg,cost\na\nb\n\"b\"\n,1\n,2\nc,1,,\nc\na\na\n")
+  expect sheet.rows.map(row => row.key) == [none, none, none, none, none, none, "c", none, none]
+  expect sheet.repeated_keys == ["a", "b"]
+}
+
+test "the key has to be in the header exactly once" {
+  expect keyed_by("id", "zip,kg,cost,Id\n") fails Problem.no_column("id")
+  expect keyed_by("id", "id,zip,kg,cost,id\n") fails Problem.repeated_column("id")
+}
+
 test "a sheet that can't be read for sure is refused" {
   expect rows_of("") fails Problem.no_column("cost")
   expect rows_of("zip,Kg,cost\n") fails Problem.no_column("kg")
