@@ -25,6 +25,7 @@ type Run {
   rows: List<Row> = [],                 // as they were last read, before any answers went in
   failures: Map<Inputs, Text> = Map(),  // These aren't saved, so the next run tries them again.
   filled_count: Int = 0,
+  refreshed_count: Int = 0,
   repeated_key: Text? = none,  // the last that was mentioned
 }
   claim @journal.memory.command == @job.command
@@ -211,9 +212,11 @@ fn Run.try_to_update_sheet(edit self) {
   claim before SheetFile.replace(_, original, filled) {
     last SheetFile.read returned seen
       and seen == original
+      and last matching.fills(rows, _) returned _
       and matching.is_rightly_filled(
         original,
         filled,
+        rows,
         old @job.columns,
         old @journal.memory.answers,
       )
@@ -229,7 +232,8 @@ fn Run.try_to_update_sheet(edit self) {
     last matching.fills returned chosen
       and (chosen.is_empty() or SheetFile.replace returned _)
       and io.printed() == printed_for(chosen)
-      and @filled_count == old @filled_count + chosen.size
+      and @filled_count == old @filled_count + chosen.count(done => done.replaced == "")
+      and @refreshed_count == old @refreshed_count + chosen.count(done => done.replaced != "")
   }
 
   // Nothing in the sheet is ever saved as an answer.
@@ -251,7 +255,7 @@ fn Run.try_to_update_sheet(edit self) {
     filled = current.text_with(fills)
     proof matching.fills_reach_their_rows(current, @job.columns, @journal.memory, filled)
     @file.replace(original, filled) catch e {
-      // If it failed after the swap, the next try will find no empty cells to fill and report.
+      // If it failed after the swap, the next try will find nothing to fill and report.
       if @file.is_known_to_hold(filled) { @print_fills(fills) }
       fail e
     }
@@ -272,15 +276,18 @@ spec fn printed_for(fills: [Fill]) -> [u8] {
 }
 
 fn Run.print_fills(edit self, fills: [Fill]) {
-  claim io.printed() == printed_for(fills), @filled_count == old @filled_count + fills.size
+  claim io.printed() == printed_for(fills)
+  claim @filled_count == old @filled_count + fills.count(done => done.replaced == "")
+  claim @refreshed_count == old @refreshed_count + fills.count(done => done.replaced != "")
 
   for done in fills { Console.print(report.filled_line(done)) }
-  @filled_count += fills.size
+  @filled_count += fills.count(done => done.replaced == "")
+  @refreshed_count += fills.count(done => done.replaced != "")
 }
 
 fn Run.print_report(self) -> Report {
   final = Report.of(@rows, @journal.memory, @failures)
   for line in final.lines { Console.print(line) }
-  Console.print(final.summary(@filled_count))
+  Console.print(final.summary(@filled_count, @refreshed_count))
   final
 }

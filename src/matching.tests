@@ -94,3 +94,29 @@ test "rows with the same inputs share one question, and the first answer to it" 
   expect fills(rows, known)
     == [Fill { row_number: 2, answer: "5" }, Fill { row_number: 4, answer: "5" }]
 }
+
+fn ours(inputs: Inputs, cell: Str) -> Row { Row { ..row(inputs, cell), owner: :ours } }
+
+test "a cell of ours that isn't its row's answer gets that answer, saved or calculated" {
+  known = knowing([answer(["a"], "12.50"), answer(["b"], "4.50")])
+  rows = [ours(["a"], "4.5"), ours(["b"], "4.5"), ours(["c"], "4.5"), ours([""], "4.5")]
+  expect rows.map(each_row => status(each_row, known))
+    == [:fillable("12.50"), :current, :stale, :outdated]
+  expect fills(rows, known) == [Fill { row_number: 2, answer: "12.50", replaced: "4.5" }]
+  expect questions(rows, known).keys() == [["c"]]
+}
+
+test "a cell of ours is never taken for typed, whatever is remembered about its value" {
+  var known = knowing([])
+  rows = [ours(["a"], "5")]
+  expect newly_typed(rows, known).is_empty()
+  known.learn(:typed(TypedCell { column: "cost", inputs: ["a"], value: "5" }))
+  expect status(rows[0], known) == :stale
+}
+
+test "the client's cell is typed even if it equals an answer, but says nothing of other rows" {
+  known = knowing([answer(["a"], "5")])
+  theirs = Row { ..row([each("a", "b")], "5"), owner: :client }
+  expect status(theirs, known) == :typed
+  expect newly_typed([theirs], known).is_empty()
+}

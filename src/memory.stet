@@ -77,7 +77,7 @@ pub fn Memory.learn(edit self, entry: Entry) {
 
 // Whether the cell holds this command's answer for these inputs.
 pub fn Memory.is_answer_for(self, inputs: Inputs, cell: Str) -> Bool {
-  @answers.get(inputs) is some(answer) and as_resaved(answer) == as_resaved(cell)
+  @answers.get(inputs) is some(answer) and is_same_value(answer, cell)
 }
 
 // Whether the cell holds any answer that a run may have put in this column.
@@ -98,6 +98,8 @@ pub fn Memory.gone_from(self, rows: [Row]) -> List<TypedCell> {
 
   gone.map(((inputs, value)) => TypedCell { column: @column, inputs, value })
 }
+
+pub fn is_same_value(first: Str, second: Str) -> Bool { as_resaved(first) == as_resaved(second) }
 
 // A spreadsheet that opens 12.50 saves it as 12.5, which is still our answer and not the client's.
 // This is only for recognizing answers. Inputs are always compared exactly.

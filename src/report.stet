@@ -6,7 +6,7 @@ import ./memory { Memory }
 import ./sheet { Fill, Inputs, Row }
 
 pub data Report {
-  lines: List<Text> = [],  // one for each row that's outdated or failed
+  lines: List<Text> = [],  // one for each row that's outdated, and for each that failed
   outdated: Size = 0,
   failed: Size = 0,
   typed: Size = 0,
@@ -14,21 +14,29 @@ pub data Report {
   set_aside: Size = 0,  // versions of the sheet that conflicts have left beside it
 }
 
-type Kind = filled | outdated | failed
+type Kind = filled | refreshed | outdated | failed
 
-// The row has an answer that isn't its own, and that the client isn't known to have typed.
+spec fn has_inputs(row: Row) -> Bool {
+  any input in row.inputs { input != "" }
+}
+
+// The row has an answer that isn't its own, that no saved answer is about to replace, and that the
+// client isn't known to have typed.
 spec fn is_outdated(row: Row, memory: Memory) -> Bool {
   row.cell != ""
     and not row.has_extra_cells
-    and memory.may_have_written(row.cell)
     and not memory.is_answer_for(row.inputs, row.cell)
-    and not memory.was_typed(row.inputs, row.cell)
+    and match row.owner {
+      :ours => not (has_inputs(row) and memory.answers.has(row.inputs))
+      :client => false
+      :unknown => memory.may_have_written(row.cell) and not memory.was_typed(row.inputs, row.cell)
+    }
 }
 
 // A row with extra cells isn't known to be filled, since its cell may be another column's.
 spec fn is_left_unfilled(row: Row, memory: Memory) -> Bool {
-  has_inputs = any input in row.inputs { input != "" }
-  row.has_extra_cells or (row.cell == "" and has_inputs and not memory.answers.has(row.inputs))
+  is_for_us = row.cell == "" or row.owner is :ours
+  row.has_extra_cells or (is_for_us and has_inputs(row) and not memory.answers.has(row.inputs))
 }
 
 pub spec fn is_waiting(row: Row, memory: Memory, failures: Map<Inputs, Text>) -> Bool {
@@ -73,9 +81,10 @@ pub fn Report.of(rows: [Row], memory: Memory, failures: Map<Inputs, Text>) -> Re
       :typed => report.typed += 1
       :outdated => report.add_outdated(row)
       :misaligned => report.add_failed(row, "it has more cells than the header")
-      :unanswered => match failures.get(row.inputs) {
-        some(reason) => report.add_failed(row, reason)
-        none => report.waiting += 1
+      :unanswered => report.add_unanswered(row, failures)
+      :stale => {
+        report.add_outdated(row)
+        report.add_unanswered(row, failures)
       }
     }
   }
@@ -96,21 +105,36 @@ fn Report.add_failed(edit self, row: Row, reason: Str) {
   @lines.push(line(row.number, :failed, reason))
 }
 
+fn Report.add_unanswered(edit self, row: Row, failures: Map<Inputs, Text>) {
+  match failures.get(row.inputs) {
+    some(reason) => @add_failed(row, reason)
+    none => @waiting += 1
+  }
+}
+
 pub fn Report.needs_attention(self) -> Bool {
   @outdated > 0 or @failed > 0 or @waiting > 0 or @set_aside > 0
 }
 
-pub fn Report.summary(self, filled: Int) -> Text {
-  var summary = "{filled} filled, {@outdated} outdated, {@failed} failed"
+pub fn Report.summary(self, filled: Int, refreshed: Int) -> Text {
+  var summary = "{filled} filled"
+  if refreshed > 0 { summary += ", {refreshed} refreshed" }
+  summary += ", {@outdated} outdated, {@failed} failed"
   if @typed > 0 { summary += ", {@typed} typed by hand" }
   if @waiting > 0 { summary += ", {@waiting} waiting" }
   summary
 }
 
 pub fn filled_line(fill: Fill) -> Text {
-  claim is_line_about(result, fill.row_number, :filled)
+  claim is_line_about(
+    result,
+    fill.row_number,
+    if fill.replaced == "" { :filled } else { :refreshed },
+  )
 
-  line(fill.row_number, :filled, json.quote(fill.answer))
+  answer = json.quote(fill.answer)
+  if fill.replaced == "" { return line(fill.row_number, :filled, answer) }
+  line(fill.row_number, :refreshed, "{json.quote(fill.replaced)} is now {answer}")
 }
 
 fn line(row_number: Size, kind: Kind, details: Str) -> Text {

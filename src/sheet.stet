@@ -9,15 +9,23 @@ pub data Columns { target: Text, inputs: List<Text>, key: Text? = none }
 // A row's cells in the input columns, in the order that the command gets them.
 pub type Inputs = List<Text>
 
+// Whose a cell is, as far as its row's key tells.
+pub type Owner = unknown | ours | client
+
 pub data Row {
   number: Size,  // as a spreadsheet shows it, so the header is row 1
   inputs: Inputs,
   cell: Text,  // in the column to fill
   has_extra_cells: Bool = false,  // A stray comma may have moved its cells to the wrong columns.
   key: Text? = none,  // It's none if it's empty or repeated, or the row has extra cells.
+  owner: Owner = :unknown,
 }
 
-pub data Fill { row_number: Size, answer: Text }
+pub data Fill {
+  row_number: Size,
+  answer: Text,
+  replaced: Text = "",  // It's a refresh if this isn't empty.
+}
 
 pub type Sheet {
   pub readonly text: Str,
@@ -163,7 +171,8 @@ spec fn Sheet.row_becomes(
 ) -> Bool {
   if any fill in fills { fill.row_number == row.number } {
     any fill in fills {
-      fill.row_number == row.number and is_filled(before, after, @target, fill.answer)
+      fill.row_number == row.number
+        and is_filled(before, after, @target, fill.replaced, fill.answer)
     }
   } else {
     after == before
@@ -187,7 +196,7 @@ pub fn Sheet.text_with(self, fills: [Fill]) -> Text {
 fn Sheet.differs_only_by(self, fills: [Fill], filled: Str) -> Bool {
   claim if result { @becomes(filled, fills) }
 
-  answers = Map.of(fills, fill => (fill.row_number, fill.answer))
+  by_row = Map.of(fills, fill => (fill.row_number, fill))
   var before = csv.reader(@text, ','), after = csv.reader(filled, ',')
   {
     if not (before.next() and after.next() and after.row == before.row) { return false }
@@ -199,8 +208,8 @@ fn Sheet.differs_only_by(self, fills: [Fill], filled: Str) -> Bool {
 
       if not (before.next() and after.next()) { return false }
       prove before.row == grid(@text)[index + 1] and after.row == grid(filled)[index + 1]
-      is_right = match answers.get(row.number) {
-        some(answer) => gains_only(before.row, after.row, @target, answer)
+      is_right = match by_row.get(row.number) {
+        some(fill) => gains_only(before.row, after.row, @target, fill)
         none => after.row == before.row
       }
 
@@ -213,13 +222,13 @@ fn Sheet.differs_only_by(self, fills: [Fill], filled: Str) -> Bool {
   }
 }
 
-fn gains_only(before: [Text], after: [Text], column: Size, answer: Str) -> Bool {
-  claim if result { is_filled(before, after, column, answer) }
+fn gains_only(before: [Text], after: [Text], column: Size, fill: Fill) -> Bool {
+  claim if result { is_filled(before, after, column, fill.replaced, fill.answer) }
 
   var expected = copy before
   expected.grow_to(column + 1, "")
-  if expected[column] != "" { return false }
-  expected[column] = answer
+  if expected[column] != fill.replaced { return false }
+  expected[column] = fill.answer
   after == expected
 }
 

@@ -79,6 +79,13 @@ test "reading back notices every other change" {
   expect not sheet.differs_only_by(overwrite, "zip,kg,cost\na,1,\nb,2,7\n")
 }
 
+test "a refresh only replaces the cell that it was chosen for" {
+  sheet = Sheet.parse("zip,kg,cost\na,1,9\n", columns)
+  refresh = Fill { row_number: 2, answer: "7", replaced: "9" }
+  expect sheet.text_with([refresh]) == "zip,kg,cost\na,1,7\n"
+  expect not sheet.differs_only_by([Fill { ..refresh, replaced: "8" }], "zip,kg,cost\na,1,7\n")
+}
+
 table Piece      | text: Str {
   letter         | "a"
   comma          | ","

@@ -16,9 +16,16 @@ pub spec fn position(header: [List<u8>], name: [u8]) -> Int {
   header.find_where(heading => heading == name) else header.size
 }
 
-// The answer has gone into a cell that was empty, and a short row has grown just enough to hold it.
-pub spec fn is_filled(before: [List<u8>], after: [List<u8>], column: Int, answer: [u8]) -> Bool {
-  cell(before, column).is_empty()
+// The answer has gone into a cell that held `replaced`, and a short row has grown just enough to
+// hold it.
+pub spec fn is_filled(
+  before: [List<u8>],
+  after: [List<u8>],
+  column: Int,
+  replaced: [u8],
+  answer: [u8],
+) -> Bool {
+  cell(before, column) == replaced
     and after.size == max(before.size, column + 1)
     and every at, now in after {
       now == if at == column { answer } else { cell(before, at) }
