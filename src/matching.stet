@@ -58,6 +58,7 @@ pub fn fills(rows: [Row], memory: Memory) -> List<Fill> {
     any row in rows {
       row.number == fill.row_number
         and row.cell == fill.replaced
+        and row.key == fill.key
         and needs_answer(row, memory)
         and memory.answers.get(row.inputs) == fill.answer
     }
@@ -72,7 +73,7 @@ pub fn fills(rows: [Row], memory: Memory) -> List<Fill> {
 
   rows.filter_map(row => {
     :fillable(answer) = status(row, memory) else return none
-    Fill { row_number: row.number, answer, replaced: row.cell }
+    Fill { row_number: row.number, answer, replaced: row.cell, key: row.key }
   })
 }
 

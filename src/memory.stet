@@ -99,7 +99,9 @@ pub fn Memory.gone_from(self, rows: [Row]) -> List<TypedCell> {
   gone.map(((inputs, value)) => TypedCell { column: @column, inputs, value })
 }
 
-pub fn is_same_value(first: Str, second: Str) -> Bool { as_resaved(first) == as_resaved(second) }
+pub fn is_same_value(first: Str, second: Str) -> Bool {
+  first == second or as_resaved(first) == as_resaved(second)
+}
 
 // A spreadsheet that opens 12.50 saves it as 12.5, which is still our answer and not the client's.
 // This is only for recognizing answers. Inputs are always compared exactly.

@@ -25,6 +25,7 @@ pub data Fill {
   row_number: Size,
   answer: Text,
   replaced: Text = "",  // It's a refresh if this isn't empty.
+  key: Text? = none,
 }
 
 pub type Sheet {

@@ -1,0 +1,68 @@
+// Follows the cells of one column from run to run by their rows' keys, to tell whose each one is.
+import ./matching
+import ./memory { Memory, is_same_value }
+import ./sheet { Fill, Owner, Row }
+
+// A key stays here while no row has it, since the client may bring its row back.
+pub type Ledger { pub readonly key_column: Text, histories: Map<Text, History> = Map() }
+
+data History {
+  cell: Text,  // as a run last saw or wrote it
+  owner: Owner,
+  former_answers: List<Text> = [],  // These were ours, and then the cell changed.
+}
+
+pub fn Ledger.new(take key_column: Text) -> Ledger { Ledger { key_column } }
+
+pub fn Ledger.owner_of(self, row: Row, memory: Memory) -> Owner {
+  key = row.key else return :unknown
+  if row.cell == "" { return :unknown }
+  history = @histories.get(key) else return likely_owner(row, memory)
+  if is_same_value(history.cell, row.cell) { return history.owner }
+
+  // The client may have saved an old copy, or may have typed the old price on purpose.
+  has_changed_back = history.former_answers.any(answer => is_same_value(answer, row.cell))
+  if has_changed_back { likely_owner(row, memory) } else { :client }
+}
+
+fn likely_owner(row: Row, memory: Memory) -> Owner {
+  match matching.judge_by_contents(row, memory) {
+    :typed => :client
+    :current if not memory.was_typed(row.inputs, row.cell) => :ours
+    else => :unknown
+  }
+}
+
+// Takes note of rows that have their owners, and returns whether anything had changed.
+pub fn Ledger.note_rows(edit self, rows: [Row], repeated_keys: [Text]) -> Bool {
+  var has_changed = false
+  for key in repeated_keys {
+    if @histories.swap_remove(key) is not none { has_changed = true }
+  }
+
+  for row in rows {
+    if row.key is some(key) and @note(key, row.cell, row.owner) { has_changed = true }
+  }
+
+  has_changed
+}
+
+pub fn Ledger.note_fills(edit self, fills: [Fill]) {
+  for fill in fills {
+    if fill.key is some(key) { _ = @note(key, fill.answer, :ours) }
+  }
+}
+
+// Returns whether the key is new or its cell has changed.
+fn Ledger.note(edit self, key: Str, cell: Str, owner: Owner) -> Bool {
+  edit history = @histories.get(key) else {
+    @histories[key] = History { cell, owner }
+    return true
+  }
+
+  if is_same_value(history.cell, cell) { return false }
+  if history.owner is :ours { history.former_answers.push_unique(history.cell) }
+  history.cell = cell
+  history.owner = owner
+  true
+}
