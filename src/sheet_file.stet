@@ -3,6 +3,11 @@
 // Comparing the file and then renaming over it would lose a save that came between the two. So the
 // filled sheet is written to a spare file, which trades places with the sheet in one step. The file
 // that comes out is only removed once it's known to hold nothing new.
+//
+// A column's ledger has to change if and only if the sheet does. Otherwise a crash could make our
+// answer look typed, or a typed value look like ours. So the next ledger is saved after the spare
+// and before the swap. If the swap didn't happen or was undone, that ledger is removed before the
+// spare is. One that outlasts its spare is therefore true of the sheet, and is adopted.
 import codec
 import file_details
 import io
@@ -25,7 +30,11 @@ pub Conflict is Shown {
   }
 }
 
+// The saved form of what's remembered about a column's keys. It's empty if nothing is.
+pub data SavedLedger { column: Text, contents: List<u8> }
+
 const spare_prefix = "spare-"
+const next_ledger_prefix = "next-keys-"
 
 pub fn SheetFile.open(given: Path) -> SheetFile {
   // A link has to stay a link, and to share its answers and its lock with the file it leads to.
@@ -70,21 +79,69 @@ fn read_whole(path: Path) -> List<u8> {
   contents
 }
 
+// Call `recover` first, or this may be the ledger from before the last `replace`.
+pub fn SheetFile.read_ledger(self, column: Str) -> List<u8> {
+  claim never uses files except [files.read]
+
+  io.read(@ledger(digest(column))) catch io.Error { reason: :missing, .. } { [] }
+}
+
+pub fn SheetFile.save_ledger(self, saved: SavedLedger) {
+  claim never uses files except [io.save]
+  claim before io.save(path, _, _) { path == @ledger(digest(saved.column)) }
+
+  io.save(@ledger(digest(saved.column)), saved.contents)
+}
+
+// A heading may hold anything, so the files are named by its digest.
+fn SheetFile.ledger(self, id: Str) -> Path {
+  name = "keys-{id}"
+  "{@folder}/{name}"
+}
+
+fn SheetFile.next_ledger(self, id: Str) -> Path {
+  name = "{next_ledger_prefix}{id}"
+  "{@folder}/{name}"
+}
+
+fn SheetFile.next_ledger_ids(self) -> List<Text> {
+  io.list_names(@folder).filter_map(name => copy try name.strip_prefix(next_ledger_prefix))
+}
+
+fn SheetFile.adopt_next_ledger(self, id: Str) {
+  // A power cut mustn't undo the sheet's change and keep the ledger's.
+  io.sync_parent(@path)
+  io.rename(@next_ledger(id), @ledger(id))
+}
+
+spec fn SheetFile.is_scratch(self, path: Path) -> Bool {
+  path == @draft() or any id: Text { path == @next_ledger(id) }
+}
+
 // Puts `filled` in place of `original`, or fails with `changed` if the sheet no longer holds that.
+// `next` replaces its column's ledger, but only if the sheet is replaced.
 // Only one run at a time may call this or `recover`.
-pub fn SheetFile.replace(self, original: [u8], filled: [u8]) {
-  claim before io.remove(removed, _) { removed == @draft() or @is_safe_to_remove(removed) }
-  claim before SheetFile.swap_in(_, versions, _, _) {
+pub fn SheetFile.replace(self, original: [u8], filled: [u8], next: SavedLedger? = none) {
+  claim before io.remove(removed, _) { @is_scratch(removed) or @is_safe_to_remove(removed) }
+  claim before SheetFile.swap_in(_, versions, _, _, _) {
     versions.original == digest(original) and versions.filled == digest(filled)
   }
 
-  // Nothing but `filled` is written, and never in place.
+  // Nothing but `filled` and `next` is written, and never in place.
   claim before io.stage(_, data, at, durable) { data == filled and at == @draft() and durable }
+  claim before io.save(path, data, durable) {
+    next is some(saved)
+      and path == @next_ledger(digest(saved.column))
+      and data == saved.contents
+      and durable
+  }
+
   claim never uses files except [
     files.read,
     FileInfo.check_access,
     io.is_open_for_writing,
     io.stage,
+    io.save,
     io.rename_new,
     io.swap,
     io.rename,
@@ -94,16 +151,21 @@ pub fn SheetFile.replace(self, original: [u8], filled: [u8]) {
   ]
 
   // A rename can't be undone, so the sheet has to have been compared.
-  claim before io.rename(_, _, _) { last read_whole(@path) returned seen and seen == original }
+  claim before io.rename(source, target, _) {
+    (any id: Text { source == @next_ledger(id) and target == @ledger(id) })
+      or (last read_whole(@path) returned seen and seen == original)
+  }
 
   // A swap only needs the folder to be writable, so it would go around a read-only sheet.
   if FileInfo.check_access(@path, :write) is :failed(reason) { fail io.error(@path, reason) }
 
   versions = Versions { original: digest(original), filled: digest(filled) }
-  @swap_in(versions, original, filled) catch e {
+  @swap_in(versions, original, filled, next) catch e {
     @recover()
     fail e
   }
+
+  if next is some(saved) { @adopt_next_ledger(digest(saved.column)) }
 }
 
 // The digests of a sheet before and after it was filled. They're in the spare file's name, so that
@@ -143,7 +205,7 @@ spec fn SheetFile.is_safe_to_remove(self, spare: Path) -> Bool {
     }
 }
 
-fn SheetFile.swap_in(self, versions: Versions, original: [u8], filled: [u8]) {
+fn SheetFile.swap_in(self, versions: Versions, original: [u8], filled: [u8], next: SavedLedger?) {
   claim before io.remove(removed, _) { is_one_of(removed, versions) }
 
   // Both files are on the disk before they trade places. If a power cut could damage either, what
@@ -156,6 +218,7 @@ fn SheetFile.swap_in(self, versions: Versions, original: [u8], filled: [u8]) {
   spare = @spare(versions)
   io.stage(@path, filled, at: @draft())
   io.rename_new(@draft(), spare)
+  if next is some(saved) { io.save(@next_ledger(digest(saved.column)), saved.contents) }
   io.sync(@path)  // Most editors don't.
 
   if @read() != original { fail io.error(@path, :changed) }
@@ -170,7 +233,7 @@ fn SheetFile.swap_in(self, versions: Versions, original: [u8], filled: [u8]) {
 
 // Clears up after a `replace` that failed or was killed.
 pub fn SheetFile.recover(self) {
-  claim before io.remove(removed, _) { removed == @draft() or @is_safe_to_remove(removed) }
+  claim before io.remove(removed, _) { @is_scratch(removed) or @is_safe_to_remove(removed) }
 
   io.remove(@draft())
   for name in io.list_names(@folder) {
@@ -178,27 +241,41 @@ pub fn SheetFile.recover(self) {
     (original, some(filled)) = digests.cut('-') else continue
     @settle(Versions { original, filled })
   }
+
+  for id in @next_ledger_ids() { @adopt_next_ledger(id) }
 }
 
 // Gets rid of a spare file, without losing a save of the client's that's in it.
 fn SheetFile.settle(self, versions: Versions) {
-  claim before io.remove(removed, _) { is_one_of(removed, versions) }
+  claim before io.remove(removed, _) { @is_scratch(removed) or is_one_of(removed, versions) }
 
   spare = @spare(versions)
   held = digest_of(spare)
-  if held == versions.original or held == versions.filled { return @discard(spare) }
+  if held == versions.original { return @discard(spare) }
+  if held == versions.filled {
+    // On a disk that can't swap, a power cut during the rename may leave the file with both names.
+    return if io.is_same_file(spare, @path) { @discard(spare) } else { @abandon(spare) }
+  }
 
   // Their save goes back, unless they've saved again since. That can happen during this swap too.
   if digest_of(@path) == versions.filled and io.swap(spare, @path) {
-    if digest_of(spare) == versions.filled { return @discard(spare) }
+    if digest_of(spare) == versions.filled { return @abandon(spare) }
   }
 
+  // Either version may have our answers in it, so the next ledger is kept.
   fail Conflict { kept_as: @keep_beside(spare).display() }
 }
 
 fn SheetFile.discard(self, spare: Path) {
   // The swap may not be on the disk yet, and it has to get there before the removal does.
   io.sync_parent(@path)
+  io.remove(spare)
+}
+
+// The spare holds the filled sheet, so none of its answers has been written after all.
+fn SheetFile.abandon(self, spare: Path) {
+  io.sync_parent(@path)
+  for id in @next_ledger_ids() { io.remove(@next_ledger(id)) }
   io.remove(spare)
 }
 

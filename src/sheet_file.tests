@@ -301,3 +301,79 @@ test "a link that took the sheet's place in the instant of the swap is put back"
   link.expect_to_lead_to("old")
   expect io.list_names(file.folder).is_empty()
 }
+
+fn ledger_of(text: Str) -> SavedLedger { SavedLedger { column: "cost", contents: text.bytes } }
+
+// Each ledger holds the same word as the sheet that it's true of.
+fn sheet_with_ledger() -> SheetFile {
+  Fs.supports_swaps = each(true, false)
+  file = sheet_holding("old")
+  file.save_ledger(ledger_of("old"))
+  file
+}
+
+// Returns whether the client was going to save in the instant of the swap.
+fn try_to_replace_both(file: SheetFile) -> Bool {
+  is_hasty = Fs.supports_swaps and each(false, true)
+  with FileControl = HastyClient { versions: if is_hasty { ["edited"] } else { [] } } {
+    file.replace("old", "new", ledger_of("new")) catch _ {}
+  }
+
+  is_hasty
+}
+
+// What the client saves next doesn't sway the ledger, even if it's just what we'd have written.
+fn expect_ledger_to_match(file: SheetFile, may_save_next: Bool) {
+  if not may_save_next { file.recover() }
+  was_replaced = io.read_text("s.csv") == "new"
+  if may_save_next {
+    if each(none, "old", "new", "edited") is some(text) { io.save("s.csv", text) }
+    file.recover()
+  }
+
+  expect file.read_ledger("cost") == (if was_replaced { "new" } else { "old" }).bytes
+  expect file.next_ledger_ids().is_empty()
+}
+
+test "each column has its own ledger, whatever its heading" {
+  file = sheet_with_ledger()
+  file.replace("old", "new", SavedLedger { column: "../a/b", contents: "new".bytes })
+  expect ["cost", "../a/b", ""].map(column => file.read_ledger(column).utf8_lossy())
+    == ["old", "new", ""]
+}
+
+test "a ledger changes if and only if its sheet does, whenever the power is cut" {
+  file = sheet_with_ledger()
+  changes = each(0..=2 * most_changes)
+  Disk.power_loss_after = changes
+  was_hasty = try_to_replace_both(file)
+  expect Disk.power_loss_after > 0 or changes < 2 * most_changes  // So no change was left out.
+
+  Disk.restart(each(0..5))
+
+  // Only the sheet shows that a rename was half done, so a save would hide that (README.md).
+  spare = file.spare(Versions { original: digest("old"), filled: digest("new") })
+  is_half_renamed = not Fs.supports_swaps and io.is_same_file(spare, "s.csv")
+  expect_ledger_to_match(file, may_save_next: not was_hasty and not is_half_renamed)
+}
+
+test "a ledger changes if and only if its sheet does, whichever call fails" {
+  file = sheet_with_ledger()
+  calls = each(0..=most_calls)
+  Fs.failing_calls = [calls]
+  was_hasty = try_to_replace_both(file)
+  expect not Fs.failing_calls.is_empty() or calls < most_calls  // So no call was left out.
+
+  Fs.failing_calls = []
+  expect_ledger_to_match(file, may_save_next: not was_hasty)
+}
+
+test "after a conflict, the answers that may have reached the client are in the ledger" {
+  file = sheet_holding("old")
+  with FileControl = HastyClient { versions: ["edited", "edited again"] } {
+    expect file.replace("old", "new", ledger_of("new")) fails Conflict { .. }
+  }
+
+  file.recover()
+  expect file.read_ledger("cost") == "new".bytes
+}
