@@ -3,11 +3,12 @@ import io
 import tasks
 import ./command
 import ./journal { Journal }
+import ./ledger { Ledger }
 import ./matching
 import ./memory { Answer, Entry, Memory }
 import ./report { Report }
 import ./sheet { Columns, Fill, Inputs, Row, Sheet }
-import ./sheet_file { Conflict, SheetFile }
+import ./sheet_file { Conflict, SavedLedger, SheetFile }
 
 // How long to ask questions before the sheet is read and written again. Writing it after every
 // answer would be slow for a large sheet, and would keep interrupting a client's editor.
@@ -41,6 +42,8 @@ pub fn fill(path: Path, take job: Job) -> Report {
     SheetFile.read,
     SheetFile.replace,
     SheetFile.recover,
+    SheetFile.read_ledger,
+    SheetFile.save_ledger,
     SheetFile.kept_versions,
     Journal.open,
     Journal.save,
@@ -55,7 +58,7 @@ pub fn fill(path: Path, take job: Job) -> Report {
   // A conflict ends the run. Nothing more is asked or written.
   claim if succeeds { SheetFile.recover never failed Conflict }
   claim before command.ask(_, _, _) { SheetFile.recover never failed Conflict }
-  claim before SheetFile.replace(_, _, _) { SheetFile.recover never failed Conflict }
+  claim before SheetFile.replace(_, _, _, _) { SheetFile.recover never failed Conflict }
 
   // It ends with an update that succeeded, and reports on the rows and the answers of that update.
   claim if succeeds {
@@ -209,7 +212,7 @@ fn Run.update_sheet(edit self) {
 
 fn Run.try_to_update_sheet(edit self) {
   // What's written is the sheet that was just read, with the saved answers in the right rows.
-  claim before SheetFile.replace(_, original, filled) {
+  claim before SheetFile.replace(_, original, filled, _) {
     last SheetFile.read returned seen
       and seen == original
       and last matching.fills(rows, _) returned _
@@ -243,8 +246,9 @@ fn Run.try_to_update_sheet(edit self) {
 
   @file.recover()
   original = @file.read()
-  current = Sheet.parse(original, @job.columns)
+  var current = Sheet.parse(original, @job.columns)
   if current.repeated_keys.first() is some(key) { @mention_repeated(key) }
+  keys = @job.columns.key.map(key_column => @follow_keys(edit current, key_column))
   typed = matching.newly_typed(current.rows, @journal.memory)
   gone = @journal.memory.gone_from(current.rows)
   news = typed.map(cell => Entry.typed(cell)) + gone.map(cell => Entry.gone(cell))
@@ -254,7 +258,7 @@ fn Run.try_to_update_sheet(edit self) {
   if not fills.is_empty() {
     filled = current.text_with(fills)
     proof matching.fills_reach_their_rows(current, @job.columns, @journal.memory, filled)
-    @file.replace(original, filled) catch e {
+    @file.replace(original, filled, @ledger_after(keys, fills)) catch e {
       // If it failed after the swap, the next try will find nothing to fill and report.
       if @file.is_known_to_hold(filled) { @print_fills(fills) }
       fail e
@@ -263,6 +267,45 @@ fn Run.try_to_update_sheet(edit self) {
 
   @print_fills(fills)
   @rows = current.rows
+}
+
+// Marks each row with whose its cell is, and saves what has changed. That's worth keeping even if
+// the sheet can't then be replaced.
+fn Run.follow_keys(self, edit current: Sheet, key_column: Str) -> Ledger {
+  saved = @load_ledger(key_column)
+  is_new = saved is none
+  var keys = saved else Ledger.new(key_column)
+  current.set_owners(current.rows.map(row => keys.owner_of(row, @journal.memory)))
+  has_changed = keys.note_rows(current.rows, current.repeated_keys)
+  if is_new or has_changed {
+    @file.save_ledger(SavedLedger { column: @job.columns.target, contents: keys.encode() })
+  }
+
+  keys
+}
+
+// It's read for each update, since only the disk knows whether one that failed had taken effect.
+fn Run.load_ledger(self, key_column: Str) -> Ledger? {
+  contents = @file.read_ledger(@job.columns.target)
+  if contents.is_empty() { return none }
+  saved = Ledger.decode(contents) catch :damaged {
+    Log.line("sheetfill: the saved keys are damaged, so every key is new again")
+    return none
+  }
+
+  if saved.key_column == key_column { saved } else { none }
+}
+
+// The ledger that will be true once these fills are in the sheet, if there has to be one.
+fn Run.ledger_after(self, take keys: Ledger?, fills: [Fill]) -> SavedLedger? {
+  column = @job.columns.target
+  if edit keys is some(kept) {
+    kept.note_fills(fills)
+    return SavedLedger { column, contents: kept.encode() }
+  }
+
+  // A later run with a key would take these fills for the client's, so every key starts afresh.
+  if @file.read_ledger(column).is_empty() { none } else { SavedLedger { column, contents: [] } }
 }
 
 fn Run.mention_repeated(edit self, key: Str) {

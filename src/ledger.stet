@@ -1,4 +1,6 @@
 // Follows the cells of one column from run to run by their rows' keys, to tell whose each one is.
+import bytes { Bytes }
+import crc
 import ./matching
 import ./memory { Memory, is_same_value }
 import ./sheet { Fill, Owner, Row }
@@ -6,13 +8,38 @@ import ./sheet { Fill, Owner, Row }
 // A key stays here while no row has it, since the client may bring its row back.
 pub type Ledger { pub readonly key_column: Text, histories: Map<Text, History> = Map() }
 
+pub Ledger is Bytes { is_saved = true }
+
 data History {
   cell: Text,  // as a run last saw or wrote it
   owner: Owner,
   former_answers: List<Text> = [],  // These were ours, and then the cell changed.
 }
 
+pub type Problem = damaged | too_new
+
+pub Problem is Shown {
+  fn text(self) -> LogLine {
+    match self {
+      :damaged => "the saved keys are damaged"
+      :too_new => "the saved keys were written by a newer version of this program"
+    }
+  }
+}
+
 pub fn Ledger.new(take key_column: Text) -> Ledger { Ledger { key_column } }
+
+// A CRC-32, and then the ledger in Stet's binary format.
+pub fn Ledger.encode(self) -> List<u8> {
+  body = bytes.encode(self)
+  concat([crc.crc32(0, body).be_bytes(), body])
+}
+
+pub fn Ledger.decode(saved: [u8]) -> Ledger {
+  sum = saved.be32(0) else fail Problem.damaged
+  if sum != crc.crc32(0, saved[4..]) { fail Problem.damaged }
+  bytes.try_decode<Ledger>(saved[4..]) else fail Problem.too_new
+}
 
 pub fn Ledger.owner_of(self, row: Row, memory: Memory) -> Owner {
   key = row.key else return :unknown

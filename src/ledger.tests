@@ -74,3 +74,19 @@ test "a row with no key has no owner, and leaves no trace" {
   expect ledger.owner_of(keyless, known()) == :unknown
   expect not ledger.note_rows([keyless], [])
 }
+
+test "a ledger reads back, unless it's cut short or any byte is damaged" {
+  ledger = filled_with(["4.50", "8.50"])
+  var saved = ledger.encode()
+  expect Ledger.decode(saved) == ledger
+
+  at = each(0..saved.size)
+  expect Ledger.decode(saved[..at]) fails Problem.damaged
+  saved[at] ^= 1
+  expect Ledger.decode(saved) fails Problem.damaged
+}
+
+test "a ledger from a newer version isn't taken for a damaged one" {
+  body = "something else"
+  expect Ledger.decode(concat([crc.crc32(0, body).be_bytes(), body])) fails Problem.too_new
+}

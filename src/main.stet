@@ -13,7 +13,7 @@ data Options {
   sheet: cli.File,         // the CSV file, whose first row has the headings
   column: Text,            // the heading of the column to fill
   inputs: List<Text>,      // a column whose cell is added to the command's arguments
-  key: Text?,              // a column that names each row
+  key: Text?,              // a column that names each row, so that stale answers can be refreshed
   timeout: Duration?,      // how long the command may take for one row, such as 90s
   command: command.Words,  // the program, and any arguments that come before the inputs
 }

@@ -137,6 +137,12 @@ fn find_repeated_keys(rows: [Row]) -> Set<Text> {
   repeated
 }
 
+pub fn Sheet.set_owners(edit self, owners: [Owner]) {
+  require owners.size == @rows.size
+
+  for at, owner in owners { @rows[at].owner = owner }
+}
+
 fn next_row(edit reader: csv.Reader) -> Bool {
   reader.next() catch e { fail Problem.not_csv(e) }
 }
