@@ -11,7 +11,7 @@ import server/scenarios {
   CommandResult, main_host, power_loss, read_file, remove_file, run_command, start_command, wait,
   write_file,
 }
-import ./model { Carrier, Edit, Ending, Model, Zip }
+import ./model { Carrier, Edit, Ending, KeyColumn, Model, Zip }
 
 const usual_arguments = "s.csv -c cost -i zip -i kg -- quote"
 const command_time = 20s
@@ -390,12 +390,15 @@ test "a mistake in the arguments runs nothing and changes nothing" with scenario
   })
 }
 
+fn mention_of_repeated(key: Str) -> Text {
+  "sheetfill: the key {key} is repeated, so its rows are handled as if they had none\n"
+}
+
 test "the first repeated key is named once, and its rows are filled as usual" with scenarios {
   with_rows("a,1, b,2, b,3, a,4,", () => {
     ran = run_command("--key zip {usual_arguments}")
     expect ran.exit_code == 0
-    expect ran.stderr
-      == "sheetfill: the key a is repeated, so its rows are handled as if they had none\n"
+    expect ran.stderr == mention_of_repeated("a")
     expect_rows("a,1,a/1 b,2,b/2 b,3,b/3 a,4,a/4")
   })
 }
@@ -767,18 +770,19 @@ type Step =
   | change(Edit)
   | set_aside
   | remove_set_aside
+  | name_key(KeyColumn)
   | run(Carrier)
   | run_and_crash(Carrier, Crash, after: CommandCount)
 
 fn compare_with_model(steps: [Step]) {
   with_rows("", () => {
     var expected = Model.new()
-    save_rows(expected.text())
+    write_file("s.csv", expected.text())
     for step in steps {
       match step {
         :change(change) => {
           expected.edit_sheet(change)
-          save_rows(expected.text())
+          write_file("s.csv", expected.text())
         }
         :set_aside => {
           expected.has_version_set_aside = true
@@ -787,15 +791,18 @@ fn compare_with_model(steps: [Step]) {
         :remove_set_aside => if replace(edit expected.has_version_set_aside, false) {
           remove_file("s.csv.conflict-1.csv")
         }
+        :name_key(column) => expected.key_column = column
         :run(carrier) => {
-          ran = run_command(arguments_for(carrier))
+          ran = run_command(arguments_for(carrier, expected.key_column))
           _ = expected.ask(carrier)
           expect Ending(ran.exit_code, ran.stdout) == expected.finish(carrier)
-          expect ran.stderr
-            == if expected.has_version_set_aside { mention_of("s.csv.conflict-1.csv") } else { "" }
+          var messages = ""
+          if expected.has_version_set_aside { messages += mention_of("s.csv.conflict-1.csv") }
+          if expected.repeated_keys().first() is some(key) { messages += mention_of_repeated(key) }
+          expect ran.stderr == messages
         }
         :run_and_crash(carrier, crash, after) => {
-          process = start_command(arguments_for(carrier))
+          process = start_command(arguments_for(carrier, expected.key_column))
           wait(command_time * after + command_time / 2)
           cause(crash)
           if expected.ask(carrier, limit: after) {
@@ -807,18 +814,50 @@ fn compare_with_model(steps: [Step]) {
         }
       }
 
-      expect_rows(expected.text())
+      expect read_file("s.csv") == expected.text()
       expect asked() == expected.asked
     }
   })
 }
 
-fn arguments_for(carrier: Carrier) -> Text { "s.csv -c cost -i zip -i kg -- price {carrier.name}" }
+fn arguments_for(carrier: Carrier, key: KeyColumn) -> Text {
+  option = if key is :unnamed { "" } else { "--key {key.name}" }
+  "s.csv -c cost -i zip -i kg {option} -- price {carrier.name}"
+}
 
 test "the sheet, the report and the command's runs match a model" (steps: List<Step>)
     with scenarios {
   first: List<Step> = if each(true, false) { [:run(:ground)] } else { [] }
   compare_with_model(first + steps + [:run(:ground), :run(:air)])
+}
+
+test "runs that follow a key match the model" (rounds: List<(Step, Carrier?)>) with scenarios {
+  // Keys only come into play where runs and edits alternate, which steps alone seldom do.
+  var steps: List<Step> = [:name_key(:id), :run(:ground)]
+  for (step, carrier) in rounds {
+    steps.push(step)
+    if carrier is some(chosen) { steps.push(:run(chosen)) }
+  }
+
+  compare_with_model(steps + [:run(:ground), :run(:air)])
+}
+
+test "whatever comes between, a cell is refreshed just when the model says it's ours"
+    with scenarios {
+  cell = each(Edit.type_cell(0, :five), :type_cell(0, :nine), :empty_cell(0), :edit_id(0, :second))
+  between = each(Step.run(:ground), :run(:air), :run_and_crash(:air, :power_cut, 2))
+  compare_with_model([
+    :name_key(:id),
+    :run(:ground),
+    :change(cell),
+    :name_key(each(KeyColumn.all)),
+    between,
+    :name_key(:id),
+    :change(each(Edit.edit_id(0, :first), :type_cell(0, :five))),
+    :change(:edit_zip(0, :c)),
+    :run(:ground),
+    :run(:air),
+  ])
 }
 
 test "a crash, an edit and a run by either command match the model" with scenarios {

@@ -1,4 +1,5 @@
-// A plain model of a sheet and its runs, written from NOTES.md. main.tests compares the two.
+// A plain model of a sheet and its runs, written from NOTES.md and README.md. main.tests compares
+// the two.
 
 // With so few zips, rows often share their inputs, or get back those that they once had.
 // The command exits with 3 for `bad`, and prints too much for `noisy`.
@@ -23,35 +24,59 @@ pub table Typed | text: Str {
   nine          | "9"
 }
 
+pub table Id | text: Str {
+  first      | "A1"
+  second     | "B2"
+  third      | "C3"
+  fourth     | "D4"
+  blank      | ""
+}
+
+// The column that runs name with --key.
+pub type KeyColumn = unnamed | id | zip
+
 pub type Edit =
-  | add_row(Zip)
+  | add_row(Zip, Id)
   | delete_row(u8)
   | move_to_top(u8)
   | edit_zip(u8, Zip)
   | type_cell(u8, Typed)
   | empty_cell(u8)
+  | edit_id(u8, Id)
 
 // Unlike the program, the model knows where each cell came from.
-type Row { zip: Zip, cell: Text = "", is_answer: Bool = false }
+type Row { zip: Zip, id: Id, cell: Text = "", is_answer: Bool = false }
 
-fn Row.text(self) -> Text { "{@zip.name},1,{@cell}" }
+fn Row.text(self) -> Text { "{@zip.name},1,{@cell},{@id.text}" }
+
+type Whose = ours | clients | unsettled
+
+// A run saw or wrote this cell in the row with this key.
+data Sighting { key: Text, cell: Text, whose: Whose }
 
 pub type Model {
   rows: List<Row>,
   saved: List<(Carrier, Zip)> = [],
   seen_typed: List<(Zip, Text)> = [],
+  sightings: List<Sighting> = [],
+  sighted_by: KeyColumn = :unnamed,
+  pub key_column: KeyColumn = :unnamed,
   pub readonly asked: List<Text> = [],
   pub has_version_set_aside: Bool = false,
 }
 
 pub fn Model.new() -> Model {
-  Model { rows: [Row { zip: :a }, Row { zip: :b }, Row { zip: :c }] }
+  Model {
+    rows: [Row { zip: :a, id: :first }, Row { zip: :b, id: :second }, Row { zip: :c, id: :third }],
+  }
 }
 
-pub fn Model.text(self) -> Text { @rows.map(row => row.text()).join(" ") }
+pub fn Model.text(self) -> Text {
+  "zip,kg,cost,id\n{@rows.map(row => "{row.text()}\n").join("")}"
+}
 
 pub fn Model.edit_sheet(edit self, change: Edit) {
-  if change is :add_row(zip) { @rows.push(Row { zip }) }
+  if change is :add_row(zip, id) { @rows.push(Row { zip, id }) }
   size = @rows.size
   if size == 0 { return }
 
@@ -61,11 +86,12 @@ pub fn Model.edit_sheet(edit self, change: Edit) {
     :edit_zip(at, zip) => @rows[Int(at) % size].zip = zip
     :type_cell(at, typed) => @rows[Int(at) % size].type_in(typed.text)
     :empty_cell(at) => @rows[Int(at) % size].type_in("")
-    :add_row(_) => {}
+    :edit_id(at, id) => @rows[Int(at) % size].id = id
+    :add_row(_, _) => {}
   }
 }
 
-fn Row.type_in(edit self, cell: Str) { self = Row { zip: @zip, cell } }
+fn Row.type_in(edit self, cell: Str) { self = Row { zip: @zip, id: @id, cell } }
 
 fn Model.answer(self, carrier: Carrier, zip: Zip) -> Str? {
   if @saved.has((carrier, zip)) { price_of(carrier, zip) } else { none }
@@ -75,12 +101,68 @@ fn Model.is_any_answer(self, cell: Str) -> Bool {
   @saved.any(((carrier, zip)) => price_of(carrier, zip) == cell)
 }
 
+fn Model.key_text(self, row: Row) -> Str {
+  match @key_column {
+    :unnamed => ""
+    :id => row.id.text
+    :zip => row.zip.name
+  }
+}
+
+pub fn Model.repeated_keys(self) -> List<Text> {
+  keys: List<Text> = @rows.map(row => copy @key_text(row))
+  keys.filter(key => key != "" and keys.count(other => other == key) > 1)
+}
+
+fn Model.key(self, row: Row) -> Text? {
+  key = @key_text(row)
+  if key == "" or @repeated_keys().has(key) { none } else { key }
+}
+
+fn Model.whose(self, row: Row) -> Whose {
+  key = @key(row) else return :unsettled
+  @sightings.last_where(seen => seen.key == key)?.whose else :unsettled
+}
+
+fn Model.look_at_keys(edit self, carrier: Carrier) {
+  if @key_column is :unnamed { return }
+  if @sighted_by != @key_column { @sightings = [] }
+  @sighted_by = @key_column
+  @sightings = @sightings.filter(seen => not @repeated_keys().has(seen.key))
+  for row in @rows {
+    key = @key(row) else continue
+    past = @sightings.filter(seen => seen.key == key)
+    if past.last()?.cell == row.cell { continue }
+
+    was_ours = past.any(seen => seen.whose is :ours and seen.cell == row.cell)
+    was_typed = @seen_typed.has((row.zip, row.cell))
+    whose: Whose = if row.cell == "" {
+      :unsettled
+    } else if not past.is_empty() and not was_ours {
+      :clients
+    } else if @answer(carrier, row.zip) == row.cell {
+      if was_typed { :unsettled } else { :ours }
+    } else if was_typed or not @is_any_answer(row.cell) {
+      :clients
+    } else {
+      :unsettled
+    }
+
+    @sightings.push(Sighting { key, cell: row.cell, whose })
+  }
+}
+
+fn Model.is_due(self, row: Row, carrier: Carrier) -> Bool {
+  row.cell == "" or (@whose(row) is :ours and @answer(carrier, row.zip) != row.cell)
+}
+
 // Starts a run, in which only `limit` commands get to end. Returns whether that was all of them.
 pub fn Model.ask(edit self, carrier: Carrier, limit: Int = Zip.all.size) -> Bool {
   @seen_typed = @seen_typed.filter(seen => @rows.any(row => (row.zip, row.cell) == seen))
+  @look_at_keys(carrier)
   var questions = List<Zip>()
   for row in @rows {
-    if row.cell == "" {
+    if @is_due(row, carrier) {
       if @answer(carrier, row.zip) is none { questions.push_unique(row.zip) }
     } else if not @is_any_answer(row.cell) {
       @seen_typed.push((row.zip, row.cell))
@@ -101,13 +183,21 @@ pub fn Model.accept_fills(edit self, carrier: Carrier, sheet: Str) {
   lines = sheet.lines()
   for index in 0..@rows.size {
     filled = @filled(@rows[index], carrier) else continue
-    if lines.get(index + 1) == filled.text() { @rows[index] = filled }
+    if lines.get(index + 1) == filled.text() { @write(index, filled) }
   }
 }
 
 fn Model.filled(self, row: Row, carrier: Carrier) -> Row? {
-  if row.cell != "" { return none }
-  Row { zip: row.zip, cell: try @answer(carrier, row.zip), is_answer: true }
+  if not @is_due(row, carrier) { return none }
+  Row { ..row, cell: try @answer(carrier, row.zip), is_answer: true }
+}
+
+fn Model.write(edit self, index: Size, filled: Row) {
+  @rows[index] = filled
+  if @key_column is :unnamed { @sightings = [] }
+  if @key(filled) is some(key) {
+    @sightings.push(Sighting { key, cell: filled.cell, whose: :ours })
+  }
 }
 
 // The lines are sorted, since a row is reported when it's filled, and that may be in any order.
@@ -118,14 +208,23 @@ pub fn Ending.new(exit_code: Int, report: Str) -> Ending {
 }
 
 pub fn Model.finish(edit self, carrier: Carrier) -> Ending {
-  var fills = List<Text>(), problems = List<Text>(), failed = 0, typed = 0
+  var fills = List<Text>(), problems = List<Text>(), refreshed = 0, failed = 0, typed = 0
   for index, row in copy @rows {
     start = "row {index + 2}"
+    outdated =
+      "{start}: outdated: \"{row.cell}\" is an answer for other inputs or another command\n"
     was_typed = @seen_typed.has((row.zip, row.cell))
     if @filled(row, carrier) is some(filled) {
-      fills.push("{start}: filled: \"{filled.cell}\"\n")
-      @rows[index] = filled
-    } else if row.cell == "" {
+      if row.cell == "" {
+        fills.push("{start}: filled: \"{filled.cell}\"\n")
+      } else {
+        refreshed += 1
+        fills.push("{start}: refreshed: \"{row.cell}\" is now \"{filled.cell}\"\n")
+      }
+
+      @write(index, filled)
+    } else if @is_due(row, carrier) {
+      if row.cell != "" { problems.push(outdated) }
       failed += 1
       reason = if row.zip is :noisy {
         "printed more than 32,000 bytes"
@@ -134,18 +233,20 @@ pub fn Model.finish(edit self, carrier: Carrier) -> Ending {
       }
 
       problems.push("{start}: failed: the command {reason}\n")
+    } else if @whose(row) is :clients {
+      typed += 1
     } else if @answer(carrier, row.zip) == row.cell {
       continue
     } else if (row.is_answer or @is_any_answer(row.cell)) and not was_typed {
-      problems.push(
-        "{start}: outdated: \"{row.cell}\" is an answer for other inputs or another command\n"
-      )
+      problems.push(outdated)
     } else {
       typed += 1
     }
   }
 
-  var summary = "{fills.size} filled, {problems.size - failed} outdated, {failed} failed"
+  var summary = "{fills.size - refreshed} filled"
+  if refreshed > 0 { summary += ", {refreshed} refreshed" }
+  summary += ", {problems.size - failed} outdated, {failed} failed"
   if typed > 0 { summary += ", {typed} typed by hand" }
   exit_code = if problems.is_empty() and not @has_version_set_aside { 0 } else { 1 }
   Ending(exit_code, "{fills.join("")}{problems.join("")}{summary}\n")
