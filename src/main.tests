@@ -887,3 +887,207 @@ test "however a typed cell goes, an old answer that takes its place is outdated"
     :run(each(Carrier.all)),
   ])
 }
+
+// In these tests the zip is the key, so a new weight makes a row's answer stale.
+const keyed_arguments = "--key zip {usual_arguments}"
+const most_keyed_file_operations = 250
+
+fn fill_by_key() -> CommandResult { run_command(keyed_arguments) }
+
+fn outdated(row_number: Int, cell: Str) -> Text {
+  "row {row_number}: outdated: \"{cell}\" is an answer for other inputs or another command"
+}
+
+fn saved_files() -> List<(Text, List<u8>)> {
+  main_host().edit_disk(
+    disk => disk.files
+      .map((name, held) => (copy name, copy held))
+      .filter(file => file.0.contains(".fill/"))
+      .sorted()
+  )
+}
+
+test "after Ctrl-C a stale answer is outdated and waiting, and the next run refreshes it"
+    with scenarios {
+  with_rows("a,1,", () => {
+    expect fill_by_key().exit_code == 0
+    save_rows("a,2,a/1")
+    process = start_command(keyed_arguments)
+    wait(5s)
+    process.signal(:int)
+    expect process.wait_for_exit(5s) == 130
+    expect process.stdout()
+      == lines([outdated(2, "a/1"), "0 filled, 1 outdated, 0 failed, 1 waiting"])
+    expect_rows("a,2,a/1")
+
+    report =
+      lines([`row 2: refreshed: "a/1" is now "a/2"`, "0 filled, 1 refreshed, 0 outdated, 0 failed"])
+    expect fill_by_key() == CommandResult { stdout: report }
+  })
+}
+
+test "a run that finds nothing changed leaves the saved files as they are" with scenarios {
+  with_rows("a,1, b,2,mine bad,3, c,4, c,5, ,6,", () => {
+    expect fill_by_key().exit_code == 1
+    save_rows("a,7,a/1 b,2,mine bad,3, c,4,c/4 c,5,c/4 ,6,/6 d,1,a/1")
+    expect fill_by_key().stdout.ends_with("1 refreshed, 2 outdated, 1 failed, 1 typed by hand\n")
+    before = saved_files()
+    expect before.size == 2
+    expect fill_by_key().stdout.ends_with("0 filled, 2 outdated, 1 failed, 1 typed by hand\n")
+    expect saved_files() == before
+  })
+}
+
+table Interlude        | arguments: Str                               | keeps_keys: Bool {
+  fills_nothing        | "s.csv -c cost -i zip -- quote bad"          | true
+  fills_a_cell         | "s.csv -c cost -i zip -- quote"              | false
+  other_key            | "s.csv -c cost -i zip --key kg -- quote bad" | false
+  missing_key          | "s.csv -c cost -i zip --key id -- quote"     | true
+  other_column         | "s.csv -c days -i zip -- quote"              | true
+  other_column_and_key | "s.csv -c days -i zip --key kg -- quote"     | true
+}
+
+test "keys are only new again after a fill without a key, or another key, for the same column"
+    with scenarios {
+  with_rows("a,1,", () => {
+    interlude = each(Interlude.all)
+    expect fill_by_key().exit_code == 0
+    write_file("s.csv", "zip,kg,cost,days\na,2,a/1,\nb,3,,\n")
+    _ = run_command(interlude.arguments)
+    report = fill_by_key().stdout
+    expect report.contains(`row 2: refreshed: "a/1" is now "a/2"`) == interlude.keeps_keys
+    expect report.contains(outdated(2, "a/1")) == not interlude.keeps_keys
+  })
+}
+
+test "damaged keys are reported once, and are all new again" with scenarios {
+  with_rows("a,1,", () => {
+    expect fill_by_key().exit_code == 0
+    for (name, held) in saved_files() {
+      if name.contains("/keys-") { write_file(name, held[..held.size - 1]) }
+    }
+
+    save_rows("a,2,a/1")
+    stdout = lines([outdated(2, "a/1"), "0 filled, 1 outdated, 0 failed"])
+    stderr = "sheetfill: the saved keys are damaged, so every key is new again\n"
+    expect fill_by_key() == CommandResult { exit_code: 1, stdout, stderr }
+    expect fill_by_key() == CommandResult { exit_code: 1, stdout }
+  })
+}
+
+test "an answer that couldn't be written isn't ours when the client types it" with scenarios {
+  with_rows("a,1,", () => {
+    main_host().run_function(() => file_details.chmod("s.csv", 0o444))
+    expect fill_by_key().exit_code == 2
+    main_host().run_function(() => file_details.chmod("s.csv", 0o644))
+    save_rows("a,1,a/1")
+    expect fill_by_key().stdout == "0 filled, 0 outdated, 0 failed, 1 typed by hand\n"
+  })
+}
+
+// Leaves a stale answer of ours in the first row, and nothing in the second.
+fn prepare_refresh() {
+  save_rows("a,1,")
+  expect fill_by_key().exit_code == 0
+  save_rows("a,2,a/1 b,2,")
+}
+
+// Changes every weight, and expects just these cells to be left as the client's.
+fn expect_refresh_except(typed: [Str]) {
+  text = read_file("s.csv") else panic("the sheet is never removed")
+  write_file("s.csv", text.replace(",2,", ",3,"))
+  ran = fill_by_key()
+  expect ran.exit_code == 0 and ran.stderr == ""
+  expect ran.stdout.ends_with(
+    if typed.is_empty() { "0 failed\n" } else { ", {typed.size} typed by hand\n" }
+  )
+  rows = ["a", "b"].map(
+    zip => "{zip},3,{typed.first_where(cell => cell.starts_with(zip)) else "{zip}/3"}"
+  )
+  expect_rows(rows.join(" "))
+}
+
+test "what the client types just before any file operation of a refresh is never replaced"
+    with scenarios {
+  with_rows("", () => {
+    prepare_refresh()
+    operation = each(1..=most_keyed_file_operations)
+    (ran, typed) = sim.pause_at_file_operation(operation, 1m, fill_by_key, _ => {
+      // The hardest value to tell from ours is the one that's about to be written.
+      is_written = read_file("s.csv") == csv_of("a,2,a/2 b,2,b/2")
+      cells = if is_written { ["a!", "b!"] } else { ["a/2", "b/2"] }
+      save_rows("a,2,{cells[0]} b,2,{cells[1]}")
+      cells
+    })
+
+    expect ran.exit_code == 0
+    cells = typed else return expect_refresh_except([])
+    expect operation < most_keyed_file_operations  // So no operation was left out.
+    expect_refresh_except(cells)
+  })
+}
+
+test "after a crash at any file operation, our answers are still ours, and nothing else is"
+    with scenarios {
+  with_rows("", () => {
+    prepare_refresh()
+    operation = each(1..=most_keyed_file_operations)
+    crash = each(Crash.all)
+    (_, crashed) = sim.pause_at_file_operation(operation, 1m, fill_by_key, _ => cause(crash))
+    expect crashed is none or operation < most_keyed_file_operations  // So none was left out.
+
+    if read_file("s.csv") == csv_of("a,2,a/2 b,2,b/2") { return expect_refresh_except([]) }
+    expect_rows("a,2,a/1 b,2,")
+    if each(false, true) { return expect_refresh_except([]) }
+
+    // The client types the very answers that the run didn't get to write.
+    save_rows("a,2,a/2 b,2,b/2")
+    expect_refresh_except(["a/2", "b/2"])
+  })
+}
+
+test "after a crash in a run without a key, keys are new just if its fill was written"
+    with scenarios {
+  with_rows("", () => {
+    prepare_refresh()
+    operation = each(1..=most_keyed_file_operations)
+    crash = each(Crash.all)
+    (_, crashed) = sim.pause_at_file_operation(operation, 1m, fill, _ => cause(crash))
+    expect crashed is none or operation < most_keyed_file_operations  // So none was left out.
+
+    if read_file("s.csv") == csv_of("a,2,a/1 b,2,") { return expect_refresh_except([]) }
+    expect_rows("a,2,a/1 b,2,b/2")
+    save_rows("a,3,a/1 b,3,b/2")
+    expect fill_by_key().stdout
+      == lines([outdated(2, "a/1"), outdated(3, "b/2"), "0 filled, 2 outdated, 0 failed"])
+  })
+}
+
+test "whichever disk call fails, a refresh is reported just if it's written, and stays ours"
+    with scenarios {
+  with_rows("", () => {
+    prepare_refresh()
+    calls = each(0..=most_disk_calls)
+    can_swap = each(true, false)
+    main_host().edit_disk((edit disk) => {
+      disk.failing_calls = [calls]
+      disk.supports_swaps = can_swap
+    })
+
+    ran = fill_by_key()
+    has_failed = main_host().edit_disk(disk => replace(edit disk.failing_calls, []).is_empty())
+    expect not has_failed or calls < most_disk_calls  // So no call was left out.
+
+    expect ran.stdout.contains(`row 2: refreshed: "a/1" is now "a/2"`)
+      == (read_file("s.csv") == csv_of("a,2,a/2 b,2,b/2"))
+    expect_refresh_except([])
+  })
+}
+
+test "whatever fails during a refresh, the next run knows our answers" with scenarios {
+  with_rows("", () => {
+    prepare_refresh()
+    _ = simulate(fill_by_key)
+    expect_refresh_except([])
+  })
+}
