@@ -132,6 +132,36 @@ def as_many_rows_as_a_spreadsheet_holds():
     assert sheet.read_text() == "id,in,out\n" + filled
 
 
+def as_many_keyed_rows():
+    sheet = Path("keyed.csv")
+    rows = range(2**20 - 1)
+
+    def text(order, weight, cell):
+        return "id,in,out\n" + "".join(f"{row},{weight(row)},{cell(row)}\n" for row in order)
+
+    def fill():
+        return finish(start(sheet, 'echo "$1!"', "--key", "id")).splitlines()[-1]
+
+    def saved():
+        return {file.name: file.read_bytes() for file in Path("keyed.csv.fill").iterdir()}
+
+    sheet.write_text(text(rows, lambda row: row % 100, lambda row: ""))
+    assert fill() == f"{len(rows)} filled, 0 outdated, 0 failed"
+
+    # The client reverses the rows, changes every weight, and types another answer in row 0.
+    def weight(row):
+        return (row + 1) % 100
+
+    sheet.write_text(text(rows[::-1], weight, lambda row: f"{row % 100}!" if row else "7!"))
+    assert fill() == f"0 filled, {len(rows) - 1} refreshed, 0 outdated, 0 failed, 1 typed by hand"
+    refreshed = text(rows[::-1], weight, lambda row: f"{weight(row)}!" if row else "7!")
+    assert sheet.read_text() == refreshed
+
+    before = saved()
+    assert fill() == "0 filled, 0 outdated, 0 failed, 1 typed by hand"
+    assert saved() == before
+
+
 # If the tests run under nohup, the program would inherit that, and rightly ignore a hangup.
 signal.signal(signal.SIGHUP, signal.SIG_DFL)
 
@@ -143,3 +173,4 @@ run_away()
 leave_a_helper_running()
 slow_save_in_place()
 as_many_rows_as_a_spreadsheet_holds()
+as_many_keyed_rows()
