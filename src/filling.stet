@@ -146,7 +146,9 @@ fn Run.ask_for_a_round(edit self) {
   deadline = Clock.monotonic() + round_length
   questions = @questions()
   for inputs in questions {
-    invariant every known, _ in @journal.memory.answers { not _rest.has(known) }
+    invariant every later in questions {
+      if _rest.has(later) { not @journal.memory.answers.has(later) }
+    }
 
     @ask(inputs)
     if is_stopping() or Clock.monotonic() >= deadline { return }
@@ -225,6 +227,14 @@ fn Run.try_to_update_sheet(edit self) {
       )
   }
 
+  // No cell is taken for ours unless the ledger has just said so.
+  claim before matching.fills(rows, _) {
+    (every row in rows { row.owner is :unknown })
+      or (old @job.columns.key is not none
+        and last Run.follow_keys(_, followed, _) returned _
+        and followed.rows == rows)
+  }
+
   claim if succeeds {
     @is_as_last_matched()
       and any SheetFile.read returned seen { sheet.are_rows_of(@rows, seen, @job.columns) }
@@ -272,6 +282,12 @@ fn Run.try_to_update_sheet(edit self) {
 // Marks each row with whose its cell is, and saves what has changed. That's worth keeping even if
 // the sheet can't then be replaced.
 fn Run.follow_keys(self, edit current: Sheet, key_column: Str) -> Ledger {
+  claim if succeeds {
+    last Run.load_ledger returned loaded and every row in current.rows {
+      (row.owner is :ours) == (loaded else Ledger.new(key_column)).is_ours(row, @journal.memory)
+    }
+  }
+
   saved = @load_ledger(key_column)
   is_new = saved is none
   var keys = saved else Ledger.new(key_column)

@@ -41,7 +41,41 @@ pub fn Ledger.decode(saved: [u8]) -> Ledger {
   bytes.try_decode<Ledger>(saved[4..]) else fail Problem.too_new
 }
 
+// The cell was ours when a run last saw or wrote it, and hasn't changed.
+spec fn Ledger.is_still_ours(self, key: Text, cell: Text) -> Bool {
+  @histories.get(key) is some(history)
+    and history.owner is :ours
+    and is_same_value(history.cell, cell)
+}
+
+// The key is new, or the cell has changed back to an answer that was once ours in its row.
+spec fn Ledger.is_in_doubt(self, key: Text, cell: Text) -> Bool {
+  history = @histories.get(key) else return true
+  not is_same_value(history.cell, cell)
+    and any answer in history.former_answers { is_same_value(answer, cell) }
+}
+
+pub spec fn Ledger.is_ours(self, row: Row, memory: Memory) -> Bool {
+  key = row.key else return false
+  looks_like_ours =
+    memory.is_answer_for(row.inputs, row.cell) and not memory.was_typed(row.inputs, row.cell)
+  row.cell != ""
+    and (@is_still_ours(key, row.cell) or (@is_in_doubt(key, row.cell) and looks_like_ours))
+}
+
 pub fn Ledger.owner_of(self, row: Row, memory: Memory) -> Owner {
+  claim (result is :ours) == @is_ours(row, memory)
+
+  // What the client has typed is theirs, whatever the answers and the row's inputs are, unless it
+  // was once ours in that row.
+  claim if row.key is some(key) and @histories.get(key) is some(history) and row.cell != "" {
+    if is_same_value(history.cell, row.cell) {
+      result == history.owner
+    } else {
+      result is :client or any answer in history.former_answers { is_same_value(answer, row.cell) }
+    }
+  }
+
   key = row.key else return :unknown
   if row.cell == "" { return :unknown }
   history = @histories.get(key) else return likely_owner(row, memory)
@@ -75,6 +109,11 @@ pub fn Ledger.note_rows(edit self, rows: [Row], repeated_keys: [Text]) -> Bool {
 }
 
 pub fn Ledger.note_fills(edit self, fills: [Fill]) {
+  // No other key's cell becomes ours.
+  claim every key, history in @histories {
+    (old @histories).get(key) == history or any fill in fills { fill.key == key }
+  }
+
   for fill in fills {
     if fill.key is some(key) { _ = @note(key, fill.answer, :ours) }
   }

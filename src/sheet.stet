@@ -47,6 +47,9 @@ pub spec fn Row.describes(self, cells: [List<u8>], header: [List<u8>], columns: 
   @cell.bytes == cell(cells, position(header, columns.target))
     and @inputs.size == columns.inputs.size
     and @has_extra_cells == (cells.size > header.size)
+    and (if @key is some(key) {
+      columns.key is some(name) and key.bytes == cell(cells, position(header, name))
+    })
     and every at, name in columns.inputs {
       @inputs[at].bytes == cell(cells, position(header, name))
     }
@@ -78,6 +81,7 @@ pub fn Sheet.parse(bytes: [u8], columns: Columns) -> Sheet {
     result.text.bytes == bytes
       and are_rows_of(result.rows, bytes, columns)
       and result.target == position(grid(bytes)[0], columns.target)
+      and every row in result.rows { row.owner is :unknown }
   }
 
   text = bytes.utf8() else fail Problem.not_utf8
