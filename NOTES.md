@@ -1,9 +1,7 @@
 # Notes
 
 ## Open questions
-1. Under a new key, whose is a cell that holds its row's answer but is remembered as typed? The ticket only says that it doesn't become ours. It's taken to be "any other": never replaced, and judged as without a key. Making it the client's could hide a stale answer of ours for good, since another row with the same inputs may be the one that was typed.
-2. Should a cell that was left alone become ours once its inputs are put back, so that it holds its row's answer? It doesn't, since the ticket leaves it alone "until it changes".
-3. Should a cell that only its key shows to be the client's also be remembered as typed by its value and inputs? It isn't, so that runs without `--key` stay as they were. If its key becomes new again while it holds its row's answer, it becomes ours.
+1. Should a skipped row that's outdated still be reported? The ticket for `--only` says that a skipped row isn't written, asked about or counted as typed, but not that it can't be outdated. So rules 6 and 10 stand: it's reported, counts as both outdated and skipped, and makes the exit code 1. The cost is that after a change of command, `--only Shipped=` reports the old price of every shipped order, in every run. Silence would leave a wrong price in the sheet with an exit code of 0.
 
 ## Rules that always hold
 1. An answer goes only into a row whose inputs are exactly those that produced it, by the same command.
@@ -11,21 +9,23 @@
 3. Only cells of the chosen column change, and one that isn't empty only while it's ours, even if the client types in it during the run. The other columns and the order of the rows stay as they are.
 4. The sheet is never left half written, and a save that the client makes during a run is never lost.
 5. What a failed or interrupted command printed is never taken for an answer.
-6. Every row that was filled or refreshed, is outdated or failed is reported.
+6. Every row that was filled or refreshed, is outdated or failed is reported. An outdated row is reported even if it's skipped.
 7. An answer is never cut short or altered: it's saved whole, or its row fails.
 8. However much a command prints, the run's memory doesn't grow with it, and the other rows get filled.
 9. A run that finds a version set aside never exits with 0.
 10. After a crash at any point, a stale answer of ours is refreshed or reported, and never counted as typed.
+11. Nothing is written in a row that `--only` doesn't choose, even if the client changes that row during the run.
+12. Without `--only`, no row is skipped.
 
 README.md says which cells are ours under Keys. It gives the limits of rules 3 and 10 there, those of rule 4 under Files, and those of rule 6 under Limits.
 
 ## Other rules
 - The sheet has to be valid CSV in UTF-8, with or without a byte-order mark. Anything else is refused, not guessed at or repaired.
-- Each named column has to be in the header exactly once, spelled exactly. The column to fill isn't created, and can't be an input or the key.
+- Each named column has to be in the header exactly once, spelled exactly. The column to fill isn't created, and can't be an input, the key or a heading in `--only`.
 - Inputs match by their text alone: `1.0` isn't `1`, and spaces and case count. Quoting, the order of the columns and their headings don't.
 - A cell with only a space in it counts as typed.
-- An empty cell whose row's inputs are all empty is skipped without a report.
-- A row with fewer cells than the header ends in empty cells. One with more isn't filled, and is reported as failed whatever its cell holds.
+- An empty cell whose row's inputs are all empty is left without a report, and isn't counted as skipped.
+- A row with fewer cells than the header ends in empty cells. One with more isn't filled, and is reported as failed whatever its cells hold, so it's never skipped.
 - An answer is the command's output without its final line endings. It's written as it is, even if a spreadsheet would take it for a formula.
 - A row fails if the command can't start, times out, is killed, exits with a code other than 0, prints nothing, prints too much or prints something that isn't UTF-8. Rows with the same inputs share one try in each run. A command that passes the limit on output only as it's being stopped for a timeout is reported as timed out.
 - The command gets no standard input and no terminal, and has no time limit without `--timeout`. If it's stopped, so is all that it started. What it leaves running when it exits by itself is waited for if it has the command's standard output, while standard error is closed after a moment.
@@ -38,8 +38,15 @@ README.md says which cells are ours under Keys. It gives the limits of rules 3 a
 - If the disk can't tell whether a version was set aside, the run stops for the conflict anyway. The file that it names may then only appear in the next run.
 - A damaged line in the saved answers is reported and ignored, so that answer is calculated again if a row needs it.
 - Keys match by their exact text, so `1.0` isn't `1`, and a space is a key. In a cell of the column to fill, `12.5` counts as `12.50`, so that isn't a change.
+- Under a new key, a cell that holds its row's answer but is remembered as typed is neither ours nor the client's. It's never replaced, and is judged as without a key.
+- A cell that was left alone doesn't become ours when its inputs are put back.
+- A cell that only its key shows to be the client's isn't also remembered as typed by its value and inputs. So if its key becomes new again while it holds its row's answer, it becomes ours.
 - A row with extra cells has no key. It doesn't make another row's key repeated, and what's remembered of its own key is kept.
 - The first repeated key is that of the highest row that shares its key. It's named once, and again only if that changes during the run. It doesn't affect the exit code.
 - A run only makes keys new by naming another key column if it gets as far as reading the rows. A run without `--key` only does so if its fill reaches the sheet.
 - If what's remembered about a column's keys is damaged, that's reported, and every key is new again.
+- `--only` matches a cell by its exact text, as inputs are matched. Two values for one heading choose no row, and that isn't an error.
+- Skipped rows are still watched. What's typed in them and whose their cells are is remembered, and their keys count toward a repeat.
+- A skipped row is never failed or waiting, even if it shares its inputs with a row that is.
+- The command is run for the rows that were chosen at the last update that succeeded. If a row stops being chosen before the next, its answer is saved but not written.
 - A symbolic link to the sheet is followed, and the answers are kept beside the file that it leads to. If the sheet's name comes to lead elsewhere during a run, that run can't update it. Other hard links keep the old contents. A read-only sheet isn't replaced, except by root.
