@@ -1,10 +1,15 @@
 // Reads the rows of a comma-separated sheet, and writes answers into its text.
 import csv
-import ./sheet_text { cell, grid, is_filled, position }
+import ./sheet_text { cell, grid, is_chosen, is_filled, position }
 
 // The headings of the column to fill, of the columns that the command is given, and of the one that
 // names each row.
-pub data Columns { target: Text, inputs: List<Text>, key: Text? = none }
+pub data Columns {
+  target: Text,
+  inputs: List<Text>,
+  key: Text? = none,
+  only: List<(Text, Text)> = [],  // A row is chosen if it has each value under its heading.
+}
 
 // A row's cells in the input columns, in the order that the command gets them.
 pub type Inputs = List<Text>
@@ -17,6 +22,7 @@ pub data Row {
   inputs: Inputs,
   cell: Text,  // in the column to fill
   has_extra_cells: Bool = false,  // A stray comma may have moved its cells to the wrong columns.
+  is_skipped: Bool = false,  // It isn't chosen. A row with extra cells fails instead.
   key: Text? = none,  // It's none if it's empty or repeated, or the row has extra cells.
   owner: Owner = :unknown,
 }
@@ -47,6 +53,7 @@ pub spec fn Row.describes(self, cells: [List<u8>], header: [List<u8>], columns: 
   @cell.bytes == cell(cells, position(header, columns.target))
     and @inputs.size == columns.inputs.size
     and @has_extra_cells == (cells.size > header.size)
+    and @is_skipped == (not @has_extra_cells and not is_chosen(cells, header, columns.only))
     and (if @key is some(key) {
       columns.key is some(name) and key.bytes == cell(cells, position(header, name))
     })
@@ -90,6 +97,7 @@ pub fn Sheet.parse(bytes: [u8], columns: Columns) -> Sheet {
   target = find_column(header, columns.target)
   inputs = columns.inputs.map(name => find_column(header, name))
   key_column = columns.key.map(name => find_column(header, name))
+  only = columns.only.map(((name, value)) => (find_column(header, name), copy value))
 
   var rows = List<Row>()
   while next_row(edit reader) {
@@ -110,6 +118,7 @@ pub fn Sheet.parse(bytes: [u8], columns: Columns) -> Sheet {
       inputs: inputs.map(column => cell_at(cells, column)),
       cell: cell_at(cells, target),
       has_extra_cells,
+      is_skipped: not has_extra_cells and not has_values(cells, only),
       key: if has_extra_cells or key == "" { none } else { key },
     })
   }
@@ -163,6 +172,10 @@ fn find_column(header: [Text], name: Str) -> Size {
 
 // Some programs leave off the empty cells at the end of a row.
 fn cell_at(cells: [Text], column: Size) -> Text { cells.get(column) else "" }
+
+fn has_values(cells: [Text], wanted: [(Size, Text)]) -> Bool {
+  wanted.all(((column, value)) => cell_at(cells, column) == value)
+}
 
 // `filled` has this sheet's header and rows, in order, and differs by exactly these fills.
 pub spec fn Sheet.becomes(self, filled: [u8], fills: [Fill]) -> Bool {
