@@ -1,7 +1,7 @@
 // Matches saved answers to the rows as they now stand. A row's position plays no part in that.
 import ./memory { Memory, TypedCell, is_same_value }
 import ./sheet { Columns, Fill, Inputs, Row, Sheet }
-import ./sheet_text { cell, grid, is_filled, position }
+import ./sheet_text { cell, grid, is_chosen, is_filled, position }
 
 pub type Status =
   // Its cell is empty or a stale one of ours, and this answer is saved for its inputs.
@@ -9,6 +9,7 @@ pub type Status =
   | unanswered  // Its cell is empty, and the command has to be run.
   | stale       // Its cell is ours, and is outdated until the command has been run.
   | no_inputs   // Its cell is empty, and so is every input, as in a spacer or a footnote.
+  | unwanted    // Its cell is empty, and stays so, since the row is skipped.
   | misaligned  // It has more cells than the header, so they may be in the wrong columns.
   | current     // It holds the answer for its inputs.
   | outdated    // It holds an answer for other inputs, or from another command, and will stay.
@@ -18,6 +19,7 @@ pub fn status(row: Row, memory: Memory) -> Status {
   if row.has_extra_cells { return :misaligned }
   if row.cell == "" {
     if has_no_inputs(row) { return :no_inputs }
+    if row.is_skipped { return :unwanted }
     return if memory.answers.get(row.inputs) is some(answer) {
       :fillable(answer)
     } else {
@@ -30,7 +32,7 @@ pub fn status(row: Row, memory: Memory) -> Status {
     :client => :typed
     :ours => {
       if memory.is_answer_for(row.inputs, row.cell) { return :current }
-      if has_no_inputs(row) { return :outdated }
+      if has_no_inputs(row) or row.is_skipped { return :outdated }
       if memory.answers.get(row.inputs) is some(answer) { :fillable(answer) } else { :stale }
     }
   }
@@ -48,12 +50,13 @@ pub fn judge_by_contents(row: Row, memory: Memory) -> Status {
 spec fn needs_answer(row: Row, memory: Memory) -> Bool {
   (row.cell == "" or (row.owner is :ours and not memory.is_answer_for(row.inputs, row.cell)))
     and not row.has_extra_cells
+    and not row.is_skipped
     and any input in row.inputs { input != "" }
 }
 
 pub fn fills(rows: [Row], memory: Memory) -> List<Fill> {
-  // An answer only goes into a cell that's empty or ours, of a row with exactly the inputs that
-  // it's saved for.
+  // An answer only goes into a cell that's empty or ours, of a chosen row with exactly the inputs
+  // that it's saved for.
   claim every fill in result {
     any row in rows {
       row.number == fill.row_number
@@ -103,8 +106,8 @@ pub fn newly_typed(rows: [Row], memory: Memory) -> List<TypedCell> {
     .map(row => TypedCell { column: memory.column, inputs: row.inputs, value: row.cell })
 }
 
-// `filled` is `original` with each saved answer in the rows that have exactly its inputs, where the
-// cell was empty or was another answer of ours, and with no other change to any cell.
+// `filled` is `original` with each saved answer in the chosen rows that have exactly its inputs,
+// where the cell was empty or was another answer of ours, and with no other change to any cell.
 pub spec fn is_rightly_filled(
   original: [u8],
   filled: [u8],
@@ -137,6 +140,7 @@ spec fn is_row_right(
     and not is_same_value(saved, row.cell)
   is_due = (cell(before, target).is_empty() or is_stale)
     and before.size <= header.size
+    and is_chosen(before, header, columns.only)
     and (any input in inputs { not input.is_empty() })
     and (any asked, _ in answers { asked == inputs })
 

@@ -120,3 +120,18 @@ test "the client's cell is typed even if it equals an answer, but says nothing o
   expect status(theirs, known) == :typed
   expect newly_typed([theirs], known).is_empty()
 }
+
+fn skipped(plain: Row) -> Row { Row { ..plain, is_skipped: true } }
+
+test "a skipped row is neither asked about, filled nor refreshed" {
+  known = knowing([answer(["a"], "5"), answer(["b"], "6")])
+  rows = [row(["a"]), row(["c"]), ours(["a"], "6"), ours(["c"], "6")].map(skipped)
+  expect rows.map(each_row => status(each_row, known))
+    == [:unwanted, :unwanted, :outdated, :outdated]
+  expect fills(rows, known).is_empty() and questions(rows, known).is_empty()
+}
+
+test "what's typed in a skipped row is remembered" {
+  expect newly_typed([skipped(row(["a"], "5"))], knowing([]))
+    == [TypedCell { column: "cost", inputs: ["a"], value: "5" }]
+}

@@ -11,6 +11,7 @@ pub data Report {
   failed: Size = 0,
   typed: Size = 0,
   waiting: Size = 0,
+  skipped: Size = 0,
   set_aside: Size = 0,  // versions of the sheet that conflicts have left beside it
 }
 
@@ -27,7 +28,7 @@ spec fn is_outdated(row: Row, memory: Memory) -> Bool {
     and not row.has_extra_cells
     and not memory.is_answer_for(row.inputs, row.cell)
     and match row.owner {
-      :ours => not (has_inputs(row) and memory.answers.has(row.inputs))
+      :ours => row.is_skipped or not (has_inputs(row) and memory.answers.has(row.inputs))
       :client => false
       :unknown => memory.may_have_written(row.cell) and not memory.was_typed(row.inputs, row.cell)
     }
@@ -35,7 +36,7 @@ spec fn is_outdated(row: Row, memory: Memory) -> Bool {
 
 // A row with extra cells isn't known to be filled, since its cell may be another column's.
 spec fn is_left_unfilled(row: Row, memory: Memory) -> Bool {
-  is_for_us = row.cell == "" or row.owner is :ours
+  is_for_us = not row.is_skipped and (row.cell == "" or row.owner is :ours)
   row.has_extra_cells or (is_for_us and has_inputs(row) and not memory.answers.has(row.inputs))
 }
 
@@ -76,9 +77,11 @@ pub fn Report.of(rows: [Row], memory: Memory, failures: Map<Inputs, Text>) -> Re
     invariant report.covers(rows[..at], memory)
     invariant report.waiting == rows[..at].count(done => is_waiting(done, memory, failures))
 
-    match matching.status(row, memory) {
-      :fillable(_) | :current | :no_inputs => {}
-      :typed => report.typed += 1
+    status = matching.status(row, memory)
+    if row.is_skipped and status is not :no_inputs { report.skipped += 1 }
+    match status {
+      :fillable(_) | :current | :no_inputs | :unwanted => {}
+      :typed => if not row.is_skipped { report.typed += 1 }
       :outdated => report.add_outdated(row)
       :misaligned => report.add_failed(row, "it has more cells than the header")
       :unanswered => report.add_unanswered(row, failures)
@@ -122,6 +125,7 @@ pub fn Report.summary(self, filled: Int, refreshed: Int) -> Text {
   summary += ", {@outdated} outdated, {@failed} failed"
   if @typed > 0 { summary += ", {@typed} typed by hand" }
   if @waiting > 0 { summary += ", {@waiting} waiting" }
+  if @skipped > 0 { summary += ", {@skipped} skipped" }
   summary
 }
 

@@ -20,3 +20,32 @@ test "a refresh gives the old cell as it stood, and is counted apart from the fi
   expect Report { typed: 3 }.summary(1, 2)
     == "1 filled, 2 refreshed, 0 outdated, 0 failed, 3 typed by hand"
 }
+
+fn skipped_row(input: Str, cell: Str) -> Row {
+  Row { number: 2, inputs: [input], cell, is_skipped: true }
+}
+
+test "a skipped row isn't failed, waiting or typed, and is counted unless it's blank" {
+  rows = [("x", ""), ("y", ""), ("y", "free"), ("", "free"), ("", "")].map(
+    ((input, cell)) => skipped_row(input, cell)
+  )
+  var failures = Map<Inputs, Text>()
+  failures[["x"]] = "no route"
+  report = Report.of(rows, Memory.new(["quote"], "cost"), failures)
+  expect report == Report { skipped: 4 }
+  expect not report.needs_attention()
+}
+
+test "a stale answer of ours in a skipped row is still outdated" {
+  stale = Row { ..skipped_row("x", "8"), owner: :ours }
+  expect Report.of([stale], Memory.new(["quote"], "cost"), Map()) == Report {
+    lines: [`row 2: outdated: "8" is an answer for other inputs or another command`],
+    outdated: 1,
+    skipped: 1,
+  }
+}
+
+test "the summary ends with the skipped rows" {
+  expect Report { typed: 1, waiting: 4, skipped: 3 }.summary(2, 0)
+    == "2 filled, 0 outdated, 0 failed, 1 typed by hand, 4 waiting, 3 skipped"
+}
