@@ -1,4 +1,4 @@
-// sheetfill SHEET --column NAME --input NAME... [--key NAME] -- COMMAND...
+// sheetfill SHEET --column NAME --input NAME... [--key NAME] [--only NAME=VALUE...] -- COMMAND...
 import cli
 import io
 import sockets
@@ -10,16 +10,18 @@ import ./sheet_file { SheetFile }
 // Fills the empty cells of a CSV column with what a command prints for each row. Put -- before the
 // command. Answers are saved in SHEET.fill, so a later run carries on from this one.
 data Options {
-  sheet: cli.File,         // the CSV file, whose first row has the headings
-  column: Text,            // the heading of the column to fill
-  inputs: List<Text>,      // a column whose cell is added to the command's arguments
-  key: Text?,              // a column that names each row, so that stale answers can be refreshed
-  timeout: Duration?,      // how long the command may take for one row, such as 90s
-  command: command.Words,  // the program, and any arguments that come before the inputs
+  sheet: cli.File,           // the CSV file, whose first row has the headings
+  column: Text,              // the heading of the column to fill
+  inputs: List<Text>,        // a column whose cell is added to the command's arguments
+  key: Text?,                // a column that names each row, so that stale answers can be refreshed
+  only: List<(Text, Text)>,  // skip the rows that don't have exactly this value in this column
+  timeout: Duration?,        // how long the command may take for one row, such as 90s
+  command: command.Words,    // the program, and any arguments that come before the inputs
 }
   where inputs.size > 0, "--input is needed",
     not inputs.has(column), "the column to fill can't also be an input",
     key != column, "the column to fill can't also be the key",
+    only.all(((name, _)) => name != column), "the column to fill can't also be in --only",
     (timeout else forever) > 0s, "--timeout has to be more than 0s"
 
 Options is cli.Cli {
@@ -27,6 +29,7 @@ Options is cli.Cli {
   column as "-c --column NAME",
   inputs as "-i --input NAME",
   key as "--key NAME",
+  only as "--only NAME=VALUE",
   command as "COMMAND"
 }
 
@@ -35,6 +38,7 @@ fn run(options: Options) -> u8 {
     job.columns.target == options.column
       and job.columns.inputs == options.inputs
       and job.columns.key == options.key
+      and job.columns.only == options.only
       and job.command == options.command
       and job.timeout == (options.timeout else forever)
   }
@@ -51,7 +55,12 @@ fn run(options: Options) -> u8 {
   }
 
   job = Job {
-    columns: Columns { target: options.column, inputs: options.inputs, key: options.key },
+    columns: Columns {
+      target: options.column,
+      inputs: options.inputs,
+      key: options.key,
+      only: options.only,
+    },
     command: options.command,
     timeout: options.timeout else forever,
   }

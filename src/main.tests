@@ -367,15 +367,18 @@ test "a damaged answer is reported and asked for again, but a torn end isn't rep
   })
 }
 
-table Mistake | arguments: Str                               | message: Str {
-  no_sheet    | "x.csv -c cost -i zip -- quote"              | "no such file"
-  no_column   | "s.csv -c price -i zip -- quote"             | "no column named price"
-  no_input    | "s.csv -c cost -- quote"                     | "--input is needed"
-  no_command  | "s.csv -c cost -i zip"                       | "COMMAND"
-  circular    | "s.csv -c cost -i cost -- quote"             | "can't also be an input"
-  no_key      | "s.csv -c cost -i zip --key id -- quote"     | "no column named id"
-  filled_key  | "s.csv -c cost -i zip --key cost -- quote"   | "can't also be the key"
-  no_time     | "s.csv -c cost -i zip --timeout 0s -- quote" | "more than 0s"
+table Mistake | arguments: Str                                | message: Str {
+  no_sheet    | "x.csv -c cost -i zip -- quote"               | "no such file"
+  no_column   | "s.csv -c price -i zip -- quote"              | "no column named price"
+  no_input    | "s.csv -c cost -- quote"                      | "--input is needed"
+  no_command  | "s.csv -c cost -i zip"                        | "COMMAND"
+  circular    | "s.csv -c cost -i cost -- quote"              | "can't also be an input"
+  no_key      | "s.csv -c cost -i zip --key id -- quote"      | "no column named id"
+  filled_key  | "s.csv -c cost -i zip --key cost -- quote"    | "can't also be the key"
+  no_value    | "s.csv -c cost -i zip --only kg -- quote"     | "NAME=VALUE"
+  no_heading  | "s.csv -c cost -i zip --only by=van -- quote" | "no column named by"
+  filled_only | "s.csv -c cost -i zip --only kg=1 --only cost= -- quote" | "can't also be in --only"
+  no_time     | "s.csv -c cost -i zip --timeout 0s -- quote"  | "more than 0s"
 }
 
 test "a mistake in the arguments runs nothing and changes nothing" with scenarios {
