@@ -4,24 +4,24 @@ import io
 import sockets
 import ./command
 import ./filling { Job }
-import ./sheet { Columns }
+import ./sheet { Columns, Condition }
 import ./sheet_file { SheetFile }
 
 // Fills the empty cells of a CSV column with what a command prints for each row. Put -- before the
 // command. Answers are saved in SHEET.fill, so a later run carries on from this one.
 data Options {
-  sheet: cli.File,           // the CSV file, whose first row has the headings
-  column: Text,              // the heading of the column to fill
-  inputs: List<Text>,        // a column whose cell is added to the command's arguments
-  key: Text?,                // a column that names each row, so that stale answers can be refreshed
-  only: List<(Text, Text)>,  // skip the rows that don't have exactly this value in this column
-  timeout: Duration?,        // how long the command may take for one row, such as 90s
-  command: command.Words,    // the program, and any arguments that come before the inputs
+  sheet: cli.File,         // the CSV file, whose first row has the headings
+  column: Text,            // the heading of the column to fill
+  inputs: List<Text>,      // a column whose cell is added to the command's arguments
+  key: Text?,              // a column that names each row, so that stale answers can be refreshed
+  only: List<Condition>,   // skip the rows that don't have exactly this value in this column
+  timeout: Duration?,      // how long the command may take for one row, such as 90s
+  command: command.Words,  // the program, and any arguments that come before the inputs
 }
   where inputs.size > 0, "--input is needed",
     not inputs.has(column), "the column to fill can't also be an input",
     key != column, "the column to fill can't also be the key",
-    only.all(((name, _)) => name != column), "the column to fill can't also be in --only",
+    only.all(wanted => wanted.heading != column), "the column to fill can't also be in --only",
     (timeout else forever) > 0s, "--timeout has to be more than 0s"
 
 Options is cli.Cli {

@@ -1,7 +1,7 @@
 // Matches saved answers to the rows as they now stand. A row's position plays no part in that.
 import ./memory { Memory, TypedCell, is_same_value }
 import ./sheet { Columns, Fill, Inputs, Row, Sheet }
-import ./sheet_text { cell, grid, is_chosen, is_filled, position }
+import ./sheet_text { cell, grid, is_filled, position }
 
 pub type Status =
   // Its cell is empty or a stale one of ours, and this answer is saved for its inputs.
@@ -140,7 +140,7 @@ spec fn is_row_right(
     and not is_same_value(saved, row.cell)
   is_due = (cell(before, target).is_empty() or is_stale)
     and before.size <= header.size
-    and is_chosen(before, header, columns.only)
+    and sheet.is_chosen(before, header, columns.only)
     and (any input in inputs { not input.is_empty() })
     and (any asked, _ in answers { asked == inputs })
 

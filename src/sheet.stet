@@ -1,6 +1,6 @@
 // Reads the rows of a comma-separated sheet, and writes answers into its text.
 import csv
-import ./sheet_text { cell, grid, is_chosen, is_filled, position }
+import ./sheet_text { cell, grid, is_filled, position }
 
 // The headings of the column to fill, of the columns that the command is given, and of the one that
 // names each row.
@@ -8,7 +8,23 @@ pub data Columns {
   target: Text,
   inputs: List<Text>,
   key: Text? = none,
-  only: List<(Text, Text)> = [],  // A row is chosen if it has each value under its heading.
+  only: List<Condition> = [],  // A row is chosen if it meets all of these.
+}
+
+// That a row's cell under this heading is exactly this value. Either may be empty.
+pub data Condition { heading: Text, value: Text }
+
+pub Condition is Shown {
+  fn text(self) -> Text { "{@heading}={@value}" }
+}
+
+pub Condition is FromText {
+  misfit = "has to be NAME=VALUE"
+
+  fn read(text: Str) -> Condition? {
+    (heading, value) = text.cut('=')
+    Condition { heading, value: try value }
+  }
 }
 
 // A row's cells in the input columns, in the order that the command gets them.
@@ -45,6 +61,12 @@ pub type Sheet {
 pub spec fn has_unique_numbers(rows: [Row]) -> Bool {
   every later in 0..rows.size {
     every earlier in 0..later { rows[earlier].number < rows[later].number }
+  }
+}
+
+pub spec fn is_chosen(cells: [List<u8>], header: [List<u8>], only: [Condition]) -> Bool {
+  every wanted in only {
+    cell(cells, position(header, wanted.heading)) == wanted.value.bytes
   }
 }
 
@@ -97,7 +119,7 @@ pub fn Sheet.parse(bytes: [u8], columns: Columns) -> Sheet {
   target = find_column(header, columns.target)
   inputs = columns.inputs.map(name => find_column(header, name))
   key_column = columns.key.map(name => find_column(header, name))
-  only = columns.only.map(((name, value)) => (find_column(header, name), copy value))
+  only = columns.only.map(wanted => (find_column(header, wanted.heading), copy wanted.value))
 
   var rows = List<Row>()
   while next_row(edit reader) {

@@ -44,36 +44,43 @@ test "the key has to be in the header exactly once" {
   expect keyed_by("id", "id,zip,kg,cost,id\n") fails Problem.repeated_column("id")
 }
 
-fn chosen_rows(only: List<(Text, Text)>, text: Str) -> List<Size> {
+fn chosen_rows(conditions: [Str], text: Str) -> List<Size> {
+  only = conditions.map(written => Condition.read(written) else panic("each has an ="))
   rows = Sheet.parse(text, Columns { ..columns, only }).rows
   rows.filter(row => not row.is_skipped).map(row => row.number)
 }
 
 test "a row is chosen by its cell's exact text, however that's quoted" {
   text = "zip,kg,cost,by\na,1,,van\na,1.0,,\"van\"\na,01,,Van\na, 1,,van \na,11,,vans\n"
-  expect chosen_rows([("by", "van")], text) == [2, 3]
-  expect chosen_rows([("kg", "1")], text) == [2]
+  expect chosen_rows(["by=van"], text) == [2, 3]
+  expect chosen_rows(["kg=1"], text) == [2]
 }
 
 test "an empty value chooses the empty cells, and those that a short row leaves off" {
-  expect chosen_rows([("by", "")], "zip,kg,cost,by\na,1,,\na,1\na,1,, \na,1,,van\n") == [2, 3]
+  expect chosen_rows(["by="], "zip,kg,cost,by\na,1,,\na,1\na,1,, \na,1,,van\n") == [2, 3]
 }
 
 test "a row has to match every value" {
   text = "zip,kg,cost\na,1,\na,2,\nb,1,\n"
   expect chosen_rows([], text) == [2, 3, 4]
-  expect chosen_rows([("zip", "a"), ("kg", "1")], text) == [2]
-  expect chosen_rows([("zip", "a"), ("zip", "a")], text) == [2, 3]
-  expect chosen_rows([("zip", "a"), ("zip", "b")], text).is_empty()
+  expect chosen_rows(["zip=a", "kg=1"], text) == [2]
+  expect chosen_rows(["zip=a", "zip=a"], text) == [2, 3]
+  expect chosen_rows(["zip=a", "zip=b"], text).is_empty()
 }
 
 test "a row with extra cells isn't skipped, whatever it seems to hold" {
-  expect chosen_rows([("zip", "a")], "zip,kg,cost\na,1,,\nb,1,,\nb,1,\n") == [2, 3]
+  expect chosen_rows(["zip=a"], "zip,kg,cost\na,1,,\nb,1,,\nb,1,\n") == [2, 3]
 }
 
 test "a heading that chooses rows has to be in the header exactly once" {
-  expect chosen_rows([("by", "")], "zip,kg,cost,By\n") fails Problem.no_column("by")
-  expect chosen_rows([("by", "")], "by,zip,kg,cost,by\n") fails Problem.repeated_column("by")
+  expect chosen_rows(["by="], "zip,kg,cost,By\n") fails Problem.no_column("by")
+  expect chosen_rows(["by="], "by,zip,kg,cost,by\n") fails Problem.repeated_column("by")
+}
+
+test "the first = ends the heading, which may be blank like any other" {
+  expect Condition.read("zone=z=1") == Condition { heading: "zone", value: "z=1" }
+  expect Condition.read("zone") is none
+  expect chosen_rows(["=x"], ",zip,kg,cost\nx,a,1,\ny,a,1,\n") == [2]
 }
 
 test "a sheet that can't be read for sure is refused" {

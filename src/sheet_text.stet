@@ -16,11 +16,6 @@ pub spec fn position(header: [List<u8>], name: [u8]) -> Int {
   header.find_where(heading => heading == name) else header.size
 }
 
-// The row has exactly each of these values under its heading.
-pub spec fn is_chosen(cells: [List<u8>], header: [List<u8>], only: [(Text, Text)]) -> Bool {
-  every wanted in only { cell(cells, position(header, wanted.0)) == wanted.1.bytes }
-}
-
 // The answer has gone into a cell that held `replaced`, and a short row has grown just enough to
 // hold it.
 pub spec fn is_filled(
