@@ -11,7 +11,7 @@ import server/scenarios {
   CommandResult, main_host, power_loss, read_file, remove_file, run_command, start_command, wait,
   write_file,
 }
-import ./model { Carrier, Edit, Ending, KeyColumn, Model, Zip }
+import ./model { Carrier, Choice, Edit, Ending, KeyColumn, Model, Zip }
 
 const usual_arguments = "s.csv -c cost -i zip -i kg -- quote"
 const command_time = 20s
@@ -774,6 +774,7 @@ type Step =
   | set_aside
   | remove_set_aside
   | name_key(KeyColumn)
+  | choose(Choice)
   | run(Carrier)
   | run_and_crash(Carrier, Crash, after: CommandCount)
 
@@ -795,8 +796,9 @@ fn compare_with_model(steps: [Step]) {
           remove_file("s.csv.conflict-1.csv")
         }
         :name_key(column) => expected.key_column = column
+        :choose(choice) => expected.choice = choice
         :run(carrier) => {
-          ran = run_command(arguments_for(carrier, expected.key_column))
+          ran = run_command(arguments_for(carrier, expected.key_column, expected.choice))
           _ = expected.ask(carrier)
           expect Ending(ran.exit_code, ran.stdout) == expected.finish(carrier)
           var messages = ""
@@ -805,7 +807,7 @@ fn compare_with_model(steps: [Step]) {
           expect ran.stderr == messages
         }
         :run_and_crash(carrier, crash, after) => {
-          process = start_command(arguments_for(carrier, expected.key_column))
+          process = start_command(arguments_for(carrier, expected.key_column, expected.choice))
           wait(command_time * after + command_time / 2)
           cause(crash)
           if expected.ask(carrier, limit: after) {
@@ -823,9 +825,9 @@ fn compare_with_model(steps: [Step]) {
   })
 }
 
-fn arguments_for(carrier: Carrier, key: KeyColumn) -> Text {
+fn arguments_for(carrier: Carrier, key: KeyColumn, choice: Choice) -> Text {
   option = if key is :unnamed { "" } else { "--key {key.name}" }
-  "s.csv -c cost -i zip -i kg {option} -- price {carrier.name}"
+  "s.csv -c cost -i zip -i kg {option} {choice.options} -- price {carrier.name}"
 }
 
 test "the sheet, the report and the command's runs match a model" (steps: List<Step>)
@@ -834,15 +836,53 @@ test "the sheet, the report and the command's runs match a model" (steps: List<S
   compare_with_model(first + steps + [:run(:ground), :run(:air)])
 }
 
-test "runs that follow a key match the model" (rounds: List<(Step, Carrier?)>) with scenarios {
-  // Keys only come into play where runs and edits alternate, which steps alone seldom do.
-  var steps: List<Step> = [:name_key(:id), :run(:ground)]
+// Keys and choices only come into play where runs and edits alternate, which steps alone seldom do.
+fn compare_in_rounds(start: [Step], rounds: [(Step, Carrier?)]) {
+  var steps = copy start
   for (step, carrier) in rounds {
     steps.push(step)
     if carrier is some(chosen) { steps.push(:run(chosen)) }
   }
 
   compare_with_model(steps + [:run(:ground), :run(:air)])
+}
+
+test "runs that follow a key match the model" (rounds: List<(Step, Carrier?)>) with scenarios {
+  compare_in_rounds([:name_key(:id), :run(:ground)], rounds)
+}
+
+test "runs that choose rows match the model" (key: KeyColumn, rounds: List<(Step, Carrier?)>)
+    with scenarios {
+  start: List<Step> = [
+    :name_key(key),
+    :choose(:by_courier),
+    :change(:edit_method(0, :pickup)),
+    :run(:ground),
+  ]
+  compare_in_rounds(start, rounds)
+}
+
+test "whatever happens to a row while it's skipped, it matches the model then and afterward"
+    with scenarios {
+  change = each(
+    Edit.edit_zip(0, :c),
+    :edit_zip(0, :bad),
+    :type_cell(0, :nine),
+    :empty_cell(0),
+    :edit_id(0, :second),
+  )
+  compare_with_model([
+    :name_key(each(KeyColumn.unnamed, :id)),
+    :run(:ground),
+    :choose(:by_courier),
+    :change(:edit_method(0, :pickup)),
+    :change(change),
+    each(Step.run(:ground), :run(:air), :run_and_crash(:air, :power_cut, 1)),
+    :run(:air),
+    each(Step.choose(:every_row), :change(:edit_method(0, :courier))),
+    :run(:ground),
+    :run(:air),
+  ])
 }
 
 test "whatever comes between, a cell is refreshed just when the model says it's ours"

@@ -35,6 +35,16 @@ pub table Id | text: Str {
 // The column that runs name with --key.
 pub type KeyColumn = unnamed | id | zip
 
+pub type Method = courier | pickup
+
+// The rows that runs choose. Their headings are another column's, an input's and a key's.
+pub table Choice  | options: Str {
+  every_row       | ""
+  by_courier      | "--only method=courier"
+  by_courier_to_c | "--only method=courier --only zip=c"
+  without_id      | "--only id="
+}
+
 pub type Edit =
   | add_row(Zip, Id)
   | delete_row(u8)
@@ -43,11 +53,12 @@ pub type Edit =
   | type_cell(u8, Typed)
   | empty_cell(u8)
   | edit_id(u8, Id)
+  | edit_method(u8, Method)
 
 // Unlike the program, the model knows where each cell came from.
-type Row { zip: Zip, id: Id, cell: Text = "", is_answer: Bool = false }
+type Row { zip: Zip, id: Id, method: Method = :courier, cell: Text = "", is_answer: Bool = false }
 
-fn Row.text(self) -> Text { "{@zip.name},1,{@cell},{@id.text}" }
+fn Row.text(self) -> Text { "{@zip.name},1,{@cell},{@id.text},{@method.name}" }
 
 type Whose = ours | clients | unsettled
 
@@ -61,6 +72,7 @@ pub type Model {
   sightings: List<Sighting> = [],
   sighted_by: KeyColumn = :unnamed,
   pub key_column: KeyColumn = :unnamed,
+  pub choice: Choice = :every_row,
   pub readonly asked: List<Text> = [],
   pub has_version_set_aside: Bool = false,
 }
@@ -72,7 +84,7 @@ pub fn Model.new() -> Model {
 }
 
 pub fn Model.text(self) -> Text {
-  "zip,kg,cost,id\n{@rows.map(row => "{row.text()}\n").join("")}"
+  "zip,kg,cost,id,method\n{@rows.map(row => "{row.text()}\n").join("")}"
 }
 
 pub fn Model.edit_sheet(edit self, change: Edit) {
@@ -87,11 +99,12 @@ pub fn Model.edit_sheet(edit self, change: Edit) {
     :type_cell(at, typed) => @rows[Int(at) % size].type_in(typed.text)
     :empty_cell(at) => @rows[Int(at) % size].type_in("")
     :edit_id(at, id) => @rows[Int(at) % size].id = id
+    :edit_method(at, method) => @rows[Int(at) % size].method = method
     :add_row(_, _) => {}
   }
 }
 
-fn Row.type_in(edit self, cell: Str) { self = Row { zip: @zip, id: @id, cell } }
+fn Row.type_in(edit self, cell: Str) { self = Row { ..self, cell, is_answer: false } }
 
 fn Model.answer(self, carrier: Carrier, zip: Zip) -> Str? {
   if @saved.has((carrier, zip)) { price_of(carrier, zip) } else { none }
@@ -152,7 +165,17 @@ fn Model.look_at_keys(edit self, carrier: Carrier) {
   }
 }
 
+fn Model.is_chosen(self, row: Row) -> Bool {
+  match @choice {
+    :every_row => true
+    :by_courier => row.method is :courier
+    :by_courier_to_c => row.method is :courier and row.zip is :c
+    :without_id => row.id is :blank
+  }
+}
+
 fn Model.is_due(self, row: Row, carrier: Carrier) -> Bool {
+  if not @is_chosen(row) { return false }
   row.cell == "" or (@whose(row) is :ours and @answer(carrier, row.zip) != row.cell)
 }
 
@@ -164,7 +187,7 @@ pub fn Model.ask(edit self, carrier: Carrier, limit: Int = Zip.all.size) -> Bool
   for row in @rows {
     if @is_due(row, carrier) {
       if @answer(carrier, row.zip) is none { questions.push_unique(row.zip) }
-    } else if not @is_any_answer(row.cell) {
+    } else if row.cell != "" and not @is_any_answer(row.cell) {
       @seen_typed.push((row.zip, row.cell))
     }
   }
@@ -234,12 +257,14 @@ pub fn Model.finish(edit self, carrier: Carrier) -> Ending {
 
       problems.push("{start}: failed: the command {reason}\n")
     } else if @whose(row) is :clients {
-      typed += 1
-    } else if @answer(carrier, row.zip) == row.cell {
+      if @is_chosen(row) { typed += 1 }
+    } else if row.cell == "" or @answer(carrier, row.zip) == row.cell {
       continue
+    } else if @whose(row) is :ours {
+      problems.push(outdated)  // It would have been due, if it were chosen.
     } else if (row.is_answer or @is_any_answer(row.cell)) and not was_typed {
       problems.push(outdated)
-    } else {
+    } else if @is_chosen(row) {
       typed += 1
     }
   }
@@ -248,6 +273,8 @@ pub fn Model.finish(edit self, carrier: Carrier) -> Ending {
   if refreshed > 0 { summary += ", {refreshed} refreshed" }
   summary += ", {problems.size - failed} outdated, {failed} failed"
   if typed > 0 { summary += ", {typed} typed by hand" }
+  skipped = @rows.count(row => not @is_chosen(row))
+  if skipped > 0 { summary += ", {skipped} skipped" }
   exit_code = if problems.is_empty() and not @has_version_set_aside { 0 } else { 1 }
   Ending(exit_code, "{fills.join("")}{problems.join("")}{summary}\n")
 }
