@@ -1134,3 +1134,97 @@ test "whatever fails during a refresh, the next run knows our answers" with scen
     expect_refresh_except([])
   })
 }
+
+// In these tests the zip is the only input, and the weight chooses the rows.
+const choosing_arguments = "s.csv -c cost -i zip --only kg=1 -- quote"
+
+fn fill_chosen() -> CommandResult { run_command(choosing_arguments) }
+
+test "answers that were saved without --only are used with it, in the chosen rows alone"
+    with scenarios {
+  with_rows("a,1, b,2,", () => {
+    expect run_command("s.csv -c cost -i zip -- quote").exit_code == 0
+    save_rows("a,1, b,2, c,2,")
+    report = lines([`row 2: filled: "a"`, "1 filled, 0 outdated, 0 failed, 2 skipped"])
+    expect fill_chosen() == CommandResult { stdout: report }
+    expect_rows("a,1,a b,2, c,2,")
+    expect asked() == ["a", "b"]
+  })
+}
+
+test "a row that stops being chosen isn't asked about once the sheet has been read again"
+    with scenarios {
+  with_rows("a,1, b,1, c,1, d,2,", () => {
+    process = start_command(choosing_arguments)
+    wait(25s)
+    save_rows("a,1, b,2, c,2, d,1,")
+    expect process.wait_for_exit(1h) == 0
+    expect_rows("a,1,a b,2, c,2, d,1,d")
+    expect asked() == ["a", "b", "d"]
+  })
+}
+
+test "nothing is written in a row that stops being chosen just before any file operation"
+    with scenarios {
+  with_rows("a,1, b,2,", () => {
+    operation = each(1..=most_file_operations)
+    (ran, save) =
+      sim.pause_at_file_operation(operation, 1m, fill_chosen, _ => save_rows("a,2, b,1,"))
+    expect ran.exit_code == 0
+    if save is none { return expect_rows("a,1,a b,2,") }
+
+    expect operation < most_file_operations  // So no operation was left out.
+    expect fill_chosen().exit_code == 0
+    expect_rows("a,2, b,1,b")
+  })
+}
+
+test "a row that stops being chosen just before any file operation isn't refreshed" with scenarios {
+  with_rows("", () => {
+    prepare_refresh()
+    unshipped = "zip,kg,cost,shipped\na,2,a/1,\n"
+    shipped = "zip,kg,cost,shipped\na,2,a/1,today\n"
+    write_file("s.csv", unshipped)
+    arguments = "--only shipped= {keyed_arguments}"
+    operation = each(1..=most_keyed_file_operations)
+    (_, save) = sim.pause_at_file_operation(
+      operation,
+      1m,
+      () => run_command(arguments),
+      _ => write_file("s.csv", shipped),
+    )
+    if save is none {
+      expect read_file("s.csv") == unshipped.replace("a/1", "a/2")
+      return
+    }
+
+    expect operation < most_keyed_file_operations  // So no operation was left out.
+    expect read_file("s.csv") == shipped
+  })
+}
+
+test "after a crash at any file operation, a skipped stale answer is reported, and stays ours"
+    with scenarios {
+  with_rows("", () => {
+    prepare_refresh()
+    arguments = "--only zip=b {keyed_arguments}"
+    operation = each(1..=most_keyed_file_operations)
+    crash = each(Crash.all)
+    (_, crashed) =
+      sim.pause_at_file_operation(operation, 1m, () => run_command(arguments), _ => cause(crash))
+    expect crashed is none or operation < most_keyed_file_operations  // So none was left out.
+
+    ran = run_command(arguments)
+    expect ran.exit_code == 1 and ran.stdout.contains(outdated(2, "a/1"))
+    expect ran.stdout.ends_with("1 outdated, 0 failed, 1 skipped\n")
+    expect_rows("a,2,a/1 b,2,b/2")
+    expect_refresh_except([])
+  })
+}
+
+test "a key that's shared with a skipped row is repeated" with scenarios {
+  with_rows("a,1, a,2,", () => {
+    expect run_command("--key zip {choosing_arguments}").stderr == mention_of_repeated("a")
+    expect_rows("a,1,a a,2,")
+  })
+}

@@ -132,6 +132,19 @@ def as_many_rows_as_a_spreadsheet_holds():
     assert sheet.read_text() == "id,in,out\n" + filled
 
 
+def half_of_as_many_rows():
+    sheet = Path("chosen.csv")
+    rows = range(2**20 - 1)
+
+    def text(cell):
+        return "half,in,out\n" + "".join(f"{row % 2},{row % 101},{cell(row)}\n" for row in rows)
+
+    sheet.write_text(text(lambda row: ""))
+    report = finish(start(sheet, 'echo "$1!"', "--only", "half=0"))
+    assert report.endswith(f"\n{2**19} filled, 0 outdated, 0 failed, {2**19 - 1} skipped\n")
+    assert sheet.read_text() == text(lambda row: "" if row % 2 else f"{row % 101}!")
+
+
 def as_many_keyed_rows():
     sheet = Path("keyed.csv")
     rows = range(2**20 - 1)
@@ -173,4 +186,5 @@ run_away()
 leave_a_helper_running()
 slow_save_in_place()
 as_many_rows_as_a_spreadsheet_holds()
+half_of_as_many_rows()
 as_many_keyed_rows()
