@@ -136,6 +136,7 @@ fn Run.has_work(self) -> Bool {
 
 fn Run.questions(self) -> Set<Inputs> {
   claim every inputs in result { not @journal.memory.answers.has(inputs) }
+  claim every inputs in result { matching.is_wanted(inputs, @rows) }
 
   var questions = matching.questions(@rows, @journal.memory)
   questions.retain(inputs => not @failures.has(inputs))
@@ -158,6 +159,9 @@ fn Run.ask_for_a_round(edit self) {
 fn Run.ask(edit self, inputs: Inputs) {
   // A saved answer is never calculated again.
   proved require not @journal.memory.answers.has(inputs)
+
+  // The command isn't run for a skipped row.
+  proved require matching.is_wanted(inputs, @rows)
 
   // What the command answers is saved for these inputs, and for no others.
   claim before command.ask(words, asked, timeout) {
@@ -225,6 +229,11 @@ fn Run.try_to_update_sheet(edit self) {
         old @job.columns,
         old @journal.memory.answers,
       )
+  }
+
+  // Whatever the answers and the keys are, nothing is written in a row that isn't chosen.
+  claim before SheetFile.replace(_, original, filled, _) {
+    sheet.spares_other_rows(original, filled, old @job.columns.only)
   }
 
   // No cell is taken for ours unless the ledger has just said so.

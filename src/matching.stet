@@ -80,9 +80,15 @@ pub fn fills(rows: [Row], memory: Memory) -> List<Fill> {
   })
 }
 
+// Some row that isn't skipped has these inputs.
+pub spec fn is_wanted(inputs: Inputs, rows: [Row]) -> Bool {
+  any row in rows { not row.is_skipped and row.inputs == inputs }
+}
+
 // Returns the inputs that the command has yet to answer, once each, from the top of the sheet down.
 pub fn questions(rows: [Row], memory: Memory) -> Set<Inputs> {
   claim every inputs in result { not memory.answers.has(inputs) }
+  claim every inputs in result { is_wanted(inputs, rows) }
   claim every row in rows {
     if needs_answer(row, memory) { memory.answers.has(row.inputs) or result.has(row.inputs) }
   }

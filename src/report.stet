@@ -40,6 +40,10 @@ spec fn is_left_unfilled(row: Row, memory: Memory) -> Bool {
   row.has_extra_cells or (is_for_us and has_inputs(row) and not memory.answers.has(row.inputs))
 }
 
+spec fn counts_as_skipped(row: Row) -> Bool {
+  row.is_skipped and (has_inputs(row) or row.cell != "")
+}
+
 pub spec fn is_waiting(row: Row, memory: Memory, failures: Map<Inputs, Text>) -> Bool {
   is_left_unfilled(row, memory) and not row.has_extra_cells and not failures.has(row.inputs)
 }
@@ -55,9 +59,11 @@ spec fn Report.mentions(self, row: Row, kind: Kind) -> Bool {
 }
 
 // Every row that's outdated or unfilled is counted, and has a line unless some are still waiting.
+// Skipped rows are counted too.
 pub spec fn Report.covers(self, rows: [Row], memory: Memory) -> Bool {
   @outdated == rows.count(row => is_outdated(row, memory))
     and @failed + @waiting == rows.count(row => is_left_unfilled(row, memory))
+    and @skipped == rows.count(row => counts_as_skipped(row))
     and @lines.size == @outdated + @failed
     and (every row in rows {
       if is_outdated(row, memory) { @mentions(row, :outdated) }

@@ -41,7 +41,7 @@ pub data Row {
   is_skipped: Bool = false,  // It isn't chosen. A row with extra cells fails instead.
   key: Text? = none,  // It's none if it's empty or repeated, or the row has extra cells.
   owner: Owner = :unknown,
-}
+} where not (has_extra_cells and is_skipped)
 
 pub data Fill {
   row_number: Size,
@@ -67,6 +67,15 @@ pub spec fn has_unique_numbers(rows: [Row]) -> Bool {
 pub spec fn is_chosen(cells: [List<u8>], header: [List<u8>], only: [Condition]) -> Bool {
   every wanted in only {
     cell(cells, position(header, wanted.heading)) == wanted.value.bytes
+  }
+}
+
+// Each row of `original` that isn't chosen has the same cells in `filled`.
+pub spec fn spares_other_rows(original: [u8], filled: [u8], only: [Condition]) -> Bool {
+  before = grid(original)
+  after = grid(filled)
+  before.size == after.size and every at in 1..before.size {
+    is_chosen(before[at], before[0], only) or after[at] == before[at]
   }
 }
 
@@ -134,13 +143,15 @@ pub fn Sheet.parse(bytes: [u8], columns: Columns) -> Sheet {
 
     cells = reader.row
     has_extra_cells = cells.size > header.size
+    is_match = has_values(cells, only)
+    prove is_match == is_chosen(grid(bytes)[rows.size + 1], grid(bytes)[0], columns.only)
     key = key_column.map(column => cell_at(cells, column))
     rows.push(Row {
       number: reader.row_number,
       inputs: inputs.map(column => cell_at(cells, column)),
       cell: cell_at(cells, target),
       has_extra_cells,
-      is_skipped: not has_extra_cells and not has_values(cells, only),
+      is_skipped: not has_extra_cells and not is_match,
       key: if has_extra_cells or key == "" { none } else { key },
     })
   }
