@@ -48,5 +48,5 @@ README.md says which cells are ours under Keys. It gives the limits of rules 3 a
 - `--only` matches a cell by its exact text, as inputs are matched. Two values for one heading choose no row, and that isn't an error.
 - Skipped rows are still watched. What's typed in them and whose their cells are is remembered, and their keys count toward a repeat.
 - A skipped row is never failed or waiting, even if it shares its inputs with a row that is.
-- The command is run for the rows that were chosen at the last update that succeeded. If a row stops being chosen before the next, its answer is saved but not written.
+- While the sheet can't be updated, the command is still run for the rows that were chosen at the last update that succeeded.
 - A symbolic link to the sheet is followed, and the answers are kept beside the file that it leads to. If the sheet's name comes to lead elsewhere during a run, that run can't update it. Other hard links keep the old contents. A read-only sheet isn't replaced, except by root.
