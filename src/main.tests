@@ -1228,3 +1228,42 @@ test "a key that's shared with a skipped row is repeated" with scenarios {
     expect_rows("a,1,a a,2,")
   })
 }
+
+fn refusal_of_link(path: Str) -> CommandResult {
+  stderr = "sheetfill: \"{path}\": it's a symbolic link, which isn't followed\n"
+  CommandResult { exit_code: 2, stderr }
+}
+
+test "saved answers that are a link to another sheet are refused" with scenarios {
+  with_rows("a,1,", () => {
+    other = "zip,kg,cost\nz,1,40\nz,2,90"
+    write_file("other.csv", other)
+    is_hard = each(false, true)
+    main_host().run_function(() => {
+      io.make_private_folders("s.csv.fill")
+      if is_hard {
+        return file_details.make_hard_link("other.csv", "s.csv.fill/answers")
+      }
+
+      file_details.make_symlink("../other.csv", "s.csv.fill/answers")
+    })
+
+    ran = fill()
+    expect read_file("other.csv") == other
+    expect ran.exit_code == 2 and ran.stderr.contains("s.csv.fill/answers")
+    expect_rows("a,1,")
+  })
+}
+
+test "a folder that's a link to another client's is refused" with scenarios {
+  with_rows("a,1,", () => {
+    write_file("other.csv", csv_of("a,2,a/1"))
+    expect run_command(keyed_arguments.replace("s.csv", "other.csv")).exit_code == 0
+    main_host().run_function(() => file_details.make_symlink("other.csv.fill", "s.csv.fill"))
+    ran = fill_by_key()
+    expect run_command(keyed_arguments.replace("s.csv", "other.csv")).exit_code == 0
+    expect read_file("other.csv") == csv_of("a,2,a/1")
+    expect ran == refusal_of_link("s.csv.fill")
+    expect_rows("a,1,")
+  })
+}
