@@ -16,6 +16,7 @@
 10. After a crash at any point, a stale answer of ours is refreshed or reported, and never counted as typed.
 11. Nothing is written in a row that `--only` doesn't choose, even if the client changes that row during the run.
 12. Without `--only`, no row is skipped.
+13. Whatever is planted in `SHEET.fill`, a run changes nothing outside it but the sheet and its versions set aside.
 
 README.md says which cells are ours under Keys. It gives the limits of rules 3 and 10 there, those of rule 4 under Files, and those of rule 6 under Limits.
 
@@ -50,3 +51,5 @@ README.md says which cells are ours under Keys. It gives the limits of rules 3 a
 - A skipped row is never failed or waiting, even if it shares its inputs with a row that is.
 - While the sheet can't be updated, the command is still run for the rows that were chosen at the last update that succeeded.
 - A symbolic link to the sheet is followed, and the answers are kept beside the file that it leads to. If the sheet's name comes to lead elsewhere during a run, that run can't update it. Other hard links keep the old contents. A read-only sheet isn't replaced, except by root.
+- A link in place of any column's saved keys is refused, even without `--key`. Saved keys may have a second hard link, since they're never changed in place. A link that's planted during a run stops that run when it gets there, and so does moving `SHEET.fill`.
+- A symbolic link is never put back in the sheet's place, since it may have been planted in `SHEET.fill`. One that the client made in the instant of the swap is set aside, as in a conflict.

@@ -40,6 +40,7 @@ pub fn fill(path: Path, take job: Job) -> Report {
   claim never uses files except [
     SheetFile.open,
     SheetFile.read,
+    SheetFile.check_folder,
     SheetFile.replace,
     SheetFile.recover,
     SheetFile.read_ledger,
@@ -78,7 +79,7 @@ pub fn fill(path: Path, take job: Job) -> Report {
   }
 
   file = SheetFile.open(path)
-  journal = Journal.open("{file.folder}/answers", Memory.new(job.command, job.columns.target))
+  journal = Journal.open(file.folder, Memory.new(job.command, job.columns.target))
   set_aside = mention_conflicts(file)
   var run = Run { job, file, journal }
   run.update_sheet()
@@ -90,7 +91,7 @@ pub fn fill(path: Path, take job: Job) -> Report {
     run.ask_for_a_round()
     run.update_sheet() catch e {
       // A sheet that's broken or held open for a while shouldn't stop a night's work.
-      if e is Conflict(_) or not run.has_work() { fail e }
+      if e is Conflict(_) | io.Error { reason: :link, .. } or not run.has_work() { fail e }
       Log.line("sheetfill: will try the sheet again later: {e}")
       continue
     }
@@ -189,6 +190,7 @@ fn Run.ask(edit self, inputs: Inputs) {
     :answered(value) => {
       answer = Answer { command: @job.command, inputs, column: @job.columns.target, value }
       tasks.uncanceled(forever, () => @journal.save([:answer(answer)]))
+      @file.check_folder()
     }
     :failed(reason) => @failures[inputs] = reason
     :interrupted => {}

@@ -1,19 +1,23 @@
 // The file of saved answers. It only grows, by a line for each entry: a CRC-32 in hex, a space, and
 // the entry in JSON.
 import crc
+import file_details
 import io
 import json
 import ./memory { Answer, Entry, Memory }
 
+const file_name = "answers"
+
 // An open journal. It holds a lock on the file, so only one run at a time can have it.
 pub type Journal { log: io.Appender, pub readonly memory: Memory }
 
-pub type Problem = in_use | unknown_entry(line_number: Int)
+pub type Problem = in_use | hard_linked(path: Text) | unknown_entry(line_number: Int)
 
 pub Problem is Shown {
   fn text(self) -> LogLine {
     match self {
       :in_use => "another run is filling this sheet"
+      :hard_linked(path) => "{path} has a second hard link, so it may be some other file"
       :unknown_entry(line_number) =>
         "line {line_number} of the saved answers was written by a newer version of this program"
     }
@@ -55,8 +59,12 @@ spec fn is_synced() -> Bool {
   io.Appender.sync returned _ and after io.Appender.add returned _ { io.Appender.sync returned _ }
 }
 
+spec fn has_one_name() -> Bool {
+  any file_details.metadata_of returned found { found.links <= 1 }
+}
+
 // Opens or creates the journal, and teaches `memory` all that's in it.
-pub fn Journal.open(path: Path, take memory: Memory) -> Journal {
+pub fn Journal.open(folder: io.Folder, take memory: Memory) -> Journal {
   proved require memory.answers.is_empty()
   claim if succeeds {
     result.memory.command == old memory.command
@@ -72,9 +80,24 @@ pub fn Journal.open(path: Path, take memory: Memory) -> Journal {
     any io.File.read_all returned saved { size <= saved.size and not saved[size..].has('\n') }
   }
 
-  var log = io.open_appender(path, wait: 0s) catch io.Error { reason: :busy, .. } {
+  // It's the one file that's changed in place, so it mustn't be another under a second name.
+  claim never uses files except [
+    files.read,
+    io.Folder.open_appender,
+    io.Appender.cut_to,
+    io.Appender.add,
+    io.Appender.sync,
+  ]
+  claim before io.Appender.cut_to(_, _) { has_one_name() }
+  claim before io.Appender.add(_, _) { has_one_name() }
+  claim if succeeds { has_one_name() }
+
+  var log = folder.open_appender(file_name, wait: 0s) catch io.Error { reason: :busy, .. } {
     fail Problem.in_use
   }
+
+  path = folder.name_of(file_name)
+  if file_details.metadata_of(log.file).links > 1 { fail Problem.hard_linked(path) }
 
   saved = log.file.read_all()
   load(saved, edit memory, path)
@@ -87,7 +110,7 @@ pub fn Journal.open(path: Path, take memory: Memory) -> Journal {
   Journal { log, memory }
 }
 
-fn load(saved: [u8], edit memory: Memory, path: Path) {
+fn load(saved: [u8], edit memory: Memory, path: Str) {
   proved require memory.answers.is_empty()
   claim memory.command == old memory.command
   claim if succeeds { has_answers_of(memory, saved.parts('\n')) }

@@ -7,7 +7,9 @@ fn entry_for(input: Str, value: Str) -> Entry {
   :answer(Answer { command: ["quote"], inputs: [input], column: "cost", value })
 }
 
-fn reopen() -> Journal { Journal.open("answers", Memory.new(["quote"], "cost")) }
+fn reopen() -> Journal {
+  Journal.open(io.Folder.open_to_edit("."), Memory.new(["quote"], "cost"))
+}
 
 fn save_answer(input: Str, value: Str) {
   var journal = reopen()

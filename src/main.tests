@@ -1364,3 +1364,18 @@ test "a link that's planted just before any file operation isn't followed" with 
     expect files_in("other") == theirs
   })
 }
+
+test "a run stops once its folder has been moved away, and the answer goes with the folder"
+    with scenarios {
+  with_rows("a,1, b,2,", () => {
+    process = start_command(usual_arguments)
+    wait(5s)
+    main_host().run_function(() => io.rename("s.csv.fill", "moved"))
+    expect process.wait_for_exit(1h) == 2 and process.stderr().contains("s.csv.fill")
+    expect_rows("a,1, b,2,")
+
+    main_host().run_function(() => io.rename("moved", "s.csv.fill"))
+    expect fill().exit_code == 0
+    expect asked() == ["a/1", "b/2"]
+  })
+}

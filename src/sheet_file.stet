@@ -8,6 +8,9 @@
 // answer look typed, or a typed value look like ours. So the next ledger is saved after the spare
 // and before the swap. If the swap didn't happen or was undone, that ledger is removed before the
 // spare is. One that outlasts its spare is therefore true of the sheet, and is adopted.
+//
+// Whoever can save the sheet can also plant links beside it, at any moment. So files are named from
+// the sheet's open folder, whose calls follow no link, and not by their paths.
 import codec
 import file_details
 import io
@@ -16,9 +19,11 @@ import system
 import unix { FileInfo }
 
 pub type SheetFile {
-  given: Path,                // the name that the user gave, which may be a link
-  path: Path,                 // the file that it led to when the run began
-  pub readonly folder: Path,  // beside that file, with all that this program keeps for it
+  given: Path,                     // the name that the user gave, which may be a link
+  path: Path,                      // the file that it led to when the run began
+  parent: io.Folder,               // the folder that holds that file
+  name: Text,                      // the file's name in `parent`
+  pub readonly folder: io.Folder,  // beside that file, with all that this program keeps for it
 }
 
 // The client saved two versions, and neither is known to include the other.
@@ -34,25 +39,60 @@ pub Conflict is Shown {
 pub data SavedLedger { column: Text, contents: List<u8> }
 
 const spare_prefix = "spare-"
+const ledger_prefix = "keys-"
 const next_ledger_prefix = "next-keys-"
 
 pub fn SheetFile.open(given: Path) -> SheetFile {
   // A link has to stay a link, and to share its answers and its lock with the file it leads to.
   path = file_details.resolve_link(given)
   _ = file_details.open_regular_file(path)
-  folder: Path = "{path}.fill"
-  io.make_private_folders(folder)
-  SheetFile { given, path, folder }
+  file_name = path.name() else panic("a regular file has a name")
+  name = system.decode_file_name(file_name.bytes)
+  parent = io.Folder.open_to_edit(parent_of(path))
+  folder_name = "{name}.fill"
+  if parent.stat(folder_name)?.kind == :link { fail parent.error(folder_name, :link) }
+  io.make_private_folders("{path}.fill")
+  folder = parent.subfolder(folder_name)
+
+  // A link would be refused when it was read, but by then the run may have changed something.
+  for entry in folder.list() {
+    is_ledger = entry.name.starts_with(ledger_prefix) or entry.name.starts_with(next_ledger_prefix)
+    if is_ledger and entry.stat.kind is :link { fail folder.error(entry.name, :link) }
+  }
+
+  SheetFile { given, path, parent, name, folder }
 }
+
+fn parent_of(path: Path) -> Path { path.parent() else "." }
+
+// The name in `parent` of a file that's in `folder`.
+fn SheetFile.in_folder(self, name: Str) -> Text { "{@name}.fill/{name}" }
 
 // Fails with `busy` or `changed` if the client is in the middle of a save.
 pub fn SheetFile.read(self) -> List<u8> {
-  // Another file would have its own answers and its own lock.
+  @check_names()
+  @read_whole(@name)
+}
+
+// Another file would have its own answers and its own lock.
+fn SheetFile.check_names(self) {
   if file_details.resolve_link(@given).display() != @path.display() {
     fail io.Error { path: "{@given} (leads to another file now)", reason: :changed }
   }
 
-  read_whole(@path)
+  @check_folder()
+}
+
+// An open folder can still be used once it has been moved away, but later runs wouldn't look there.
+pub fn SheetFile.check_folder(self) {
+  claim never uses files except [files.read]
+
+  now = io.stat("{@path}.fill")
+  if not is_same_file(now, @folder.stat()) { fail @folder.error("", :changed) }
+}
+
+fn is_same_file(first: system.Stat?, second: system.Stat?) -> Bool {
+  first is some(one) and second is some(other) and one.is_same_file(other)
 }
 
 // A sheet that can't be read isn't known to hold anything.
@@ -60,22 +100,23 @@ pub fn SheetFile.is_known_to_hold(self, contents: [u8]) -> Bool {
   (@read() == contents) catch _ { false }
 }
 
-fn read_whole(path: Path) -> List<u8> {
+fn SheetFile.read_whole(self, name: Str) -> List<u8> {
   // A save that ended during the read would have left half a sheet, so it has to look unchanged.
-  claim before io.read(_, _) { io.stat(path) returned _ }
+  claim before io.Folder.read(_, _, _) { io.Folder.stat(_, name) returned _ }
   claim if succeeds {
-    (after io.read returned _ { io.stat(path) returned _ })
-      and last io.stat(path) returned latest
-      and every io.stat returned seen { seen == latest }
+    (after io.Folder.read returned _ { io.Folder.stat(_, name) returned _ })
+      and last io.Folder.stat(_, name) returned latest
+      and every io.Folder.stat returned seen { seen == latest }
   }
 
-  before = io.stat(path)
-  contents = io.read(path)
-  if io.is_open_for_writing(path) == true {
+  before = @parent.stat(name)
+  contents = @parent.read(name)
+  if @parent.is_open_for_writing(name) == true {
+    path = @parent.name_of(name)
     fail io.Error { path: "{path} (open for writing in another program)", reason: :busy }
   }
 
-  if io.stat(path) != before { fail io.error(path, :changed) }
+  if @parent.stat(name) != before { fail @parent.error(name, :changed) }
   contents
 }
 
@@ -83,38 +124,32 @@ fn read_whole(path: Path) -> List<u8> {
 pub fn SheetFile.read_ledger(self, column: Str) -> List<u8> {
   claim never uses files except [files.read]
 
-  io.read(@ledger(digest(column))) catch io.Error { reason: :missing, .. } { [] }
+  @parent.read(@ledger(digest(column))) catch io.Error { reason: :missing, .. } { [] }
 }
 
 pub fn SheetFile.save_ledger(self, saved: SavedLedger) {
-  claim never uses files except [io.save]
-  claim before io.save(path, _, _) { path == @ledger(digest(saved.column)) }
+  claim never uses files except [io.Folder.save]
+  claim before io.Folder.save(_, path, _, _, _) { path == @ledger(digest(saved.column)) }
 
-  io.save(@ledger(digest(saved.column)), saved.contents)
+  @parent.save(@ledger(digest(saved.column)), saved.contents)
 }
 
 // A heading may hold anything, so the files are named by its digest.
-fn SheetFile.ledger(self, id: Str) -> Path {
-  name = "keys-{id}"
-  "{@folder}/{name}"
-}
+fn SheetFile.ledger(self, id: Str) -> Text { @in_folder("{ledger_prefix}{id}") }
 
-fn SheetFile.next_ledger(self, id: Str) -> Path {
-  name = "{next_ledger_prefix}{id}"
-  "{@folder}/{name}"
-}
+fn SheetFile.next_ledger(self, id: Str) -> Text { @in_folder("{next_ledger_prefix}{id}") }
 
 fn SheetFile.next_ledger_ids(self) -> List<Text> {
-  io.list_names(@folder).filter_map(name => copy try name.strip_prefix(next_ledger_prefix))
+  @folder.list_names().filter_map(name => copy try name.strip_prefix(next_ledger_prefix))
 }
 
 fn SheetFile.adopt_next_ledger(self, id: Str) {
   // A power cut mustn't undo the sheet's change and keep the ledger's.
   io.sync_parent(@path)
-  io.rename(@next_ledger(id), @ledger(id))
+  @parent.rename(@next_ledger(id), @ledger(id))
 }
 
-spec fn SheetFile.is_scratch(self, path: Path) -> Bool {
+spec fn SheetFile.is_scratch(self, path: Str) -> Bool {
   path == @draft() or any id: Text { path == @next_ledger(id) }
 }
 
@@ -122,14 +157,20 @@ spec fn SheetFile.is_scratch(self, path: Path) -> Bool {
 // `next` replaces its column's ledger, but only if the sheet is replaced.
 // Only one run at a time may call this or `recover`.
 pub fn SheetFile.replace(self, original: [u8], filled: [u8], next: SavedLedger? = none) {
-  claim before io.remove(removed, _) { @is_scratch(removed) or @is_safe_to_remove(removed) }
+  claim before io.Folder.remove(_, removed, _) {
+    @is_scratch(removed) or @is_safe_to_remove(removed)
+  }
+
   claim before SheetFile.swap_in(_, versions, _, _, _) {
     versions.original == digest(original) and versions.filled == digest(filled)
   }
 
   // Nothing but `filled` and `next` is written, and never in place.
-  claim before io.stage(_, data, at, durable) { data == filled and at == @draft() and durable }
-  claim before io.save(path, data, durable) {
+  claim before io.Folder.stage(_, _, data, at, _, durable, _) {
+    data == filled and at == @draft() and durable
+  }
+
+  claim before io.Folder.save(_, path, data, _, durable) {
     next is some(saved)
       and path == @next_ledger(digest(saved.column))
       and data == saved.contents
@@ -139,22 +180,24 @@ pub fn SheetFile.replace(self, original: [u8], filled: [u8], next: SavedLedger? 
   claim never uses files except [
     files.read,
     FileInfo.check_access,
-    io.is_open_for_writing,
-    io.stage,
-    io.save,
-    io.rename_new,
-    io.swap,
-    io.rename,
-    io.sync,
+    io.Folder.is_open_for_writing,
+    io.Folder.stage,
+    io.Folder.save,
+    io.Folder.rename_new,
+    io.Folder.swap,
+    io.Folder.rename,
+    io.Folder.sync,
     io.sync_parent,
-    io.remove,
+    io.Folder.remove,
   ]
 
   // A rename can't be undone, so the sheet has to have been compared.
-  claim before io.rename(source, target, _) {
+  claim before io.Folder.rename(_, source, target, _, _) {
     (any id: Text { source == @next_ledger(id) and target == @ledger(id) })
-      or (last read_whole(@path) returned seen and seen == original)
+      or (last SheetFile.read_whole(_, @name) returned seen and seen == original)
   }
+
+  @check_names()
 
   // A swap only needs the folder to be writable, so it would go around a read-only sheet.
   if FileInfo.check_access(@path, :write) is :failed(reason) { fail io.error(@path, reason) }
@@ -174,69 +217,87 @@ type Versions { original: Text, filled: Text }
 
 fn digest(contents: [u8]) -> Text { codec.hex(sha256.sha256(contents)[..16]) }
 
-// Returns none for a file that's missing, being written or denied, as a swapped-out link can be.
-fn digest_of(path: Path) -> Text? {
-  contents = read_whole(path) catch io.Error { reason: :missing | :busy | :changed | :denied, .. } {
+// Returns none for a link, and for a file that's missing, being written or denied.
+fn SheetFile.digest_of(self, name: Str) -> Text? {
+  contents = @read_whole(name) catch io.Error {
+    reason: :link | :missing | :busy | :changed | :denied,
+    ..,
+  } {
     return none
   }
 
   digest(contents)
 }
 
-fn SheetFile.draft(self) -> Path { "{@folder}/draft" }
+fn SheetFile.draft(self) -> Text { @in_folder("draft") }
 
-fn SheetFile.spare(self, versions: Versions) -> Path {
-  name = "{spare_prefix}{versions.original}-{versions.filled}"
-  "{@folder}/{name}"
+fn SheetFile.spare(self, versions: Versions) -> Text {
+  @in_folder("{spare_prefix}{versions.original}-{versions.filled}")
 }
 
 // When the file was last read, it held nothing new of the client's.
-spec fn is_one_of(spare: Path, versions: Versions) -> Bool {
-  last digest_of(spare) returned some(held)
+spec fn is_one_of(spare: Str, versions: Versions) -> Bool {
+  last SheetFile.digest_of(_, spare) returned some(held)
     and (held == versions.original or held == versions.filled)
 }
 
 // Since any swap, the spare has been read, and the sheet's name has been synced.
-spec fn SheetFile.is_safe_to_remove(self, spare: Path) -> Bool {
-  digest_of(spare) returned some(_)
+spec fn SheetFile.is_safe_to_remove(self, spare: Str) -> Bool {
+  SheetFile.digest_of(_, spare) returned some(_)
     and io.sync_parent(@path) returned _
-    and after io.swap returned true {
-      digest_of(spare) returned some(_) and io.sync_parent(@path) returned _
+    and after io.Folder.swap returned true {
+      SheetFile.digest_of(_, spare) returned some(_) and io.sync_parent(@path) returned _
     }
 }
 
 fn SheetFile.swap_in(self, versions: Versions, original: [u8], filled: [u8], next: SavedLedger?) {
-  claim before io.remove(removed, _) { is_one_of(removed, versions) }
+  claim before io.Folder.remove(_, removed, _) { is_one_of(removed, versions) }
 
   // Both files are on the disk before they trade places. If a power cut could damage either, what
   // was left of it would pass for a client's save.
-  claim before io.swap(incoming, outgoing, _) {
-    io.rename_new(_, incoming, true) returned _ and io.sync(outgoing) returned _
+  claim before io.Folder.swap(_, incoming, outgoing, _) {
+    io.Folder.rename_new(_, _, incoming, true, _) returned _
+      and io.Folder.sync(_, outgoing) returned _
   }
 
   // A spare that was only partly written would pass for a client's save, so it starts as a draft.
   spare = @spare(versions)
-  io.stage(@path, filled, at: @draft())
-  io.rename_new(@draft(), spare)
-  if next is some(saved) { io.save(@next_ledger(digest(saved.column)), saved.contents) }
-  io.sync(@path)  // Most editors don't.
+  @parent.stage(@name, filled, at: @draft())
+  @parent.rename_new(@draft(), spare)
+  if next is some(saved) {
+    @parent.save(@next_ledger(digest(saved.column)), saved.contents)
+  }
+
+  @parent.sync(@name)  // Most editors don't.
 
   if @read() != original { fail io.error(@path, :changed) }
 
   // A sync here would give a save time to arrive. On a disk that can't swap, such as NFS, that
   // comparison is all that can be done.
-  if not io.swap(spare, @path, durable: false) { return io.rename(spare, @path) }
+  if not @parent.swap(spare, @name, durable: false) { return @parent.rename(spare, @name) }
 
-  if digest_of(spare) != versions.original { fail io.error(@path, :changed) }
+  if @digest_of(spare) != versions.original { fail io.error(@path, :changed) }
   @discard(spare)
 }
 
 // Clears up after a `replace` that failed or was killed.
 pub fn SheetFile.recover(self) {
-  claim before io.remove(removed, _) { @is_scratch(removed) or @is_safe_to_remove(removed) }
+  claim never uses files except [
+    files.read,
+    io.Folder.is_open_for_writing,
+    io.Folder.rename_new,
+    io.Folder.swap,
+    io.Folder.rename,
+    io.sync_parent,
+    io.Folder.remove,
+  ]
 
-  io.remove(@draft())
-  for name in io.list_names(@folder) {
+  claim before io.Folder.remove(_, removed, _) {
+    @is_scratch(removed) or @is_safe_to_remove(removed)
+  }
+
+  @parent.remove(@draft())
+  for name in @folder.list_names() {
     digests = name.strip_prefix(spare_prefix) else continue
     (original, some(filled)) = digests.cut('-') else continue
     @settle(Versions { original, filled })
@@ -247,55 +308,61 @@ pub fn SheetFile.recover(self) {
 
 // Gets rid of a spare file, without losing a save of the client's that's in it.
 fn SheetFile.settle(self, versions: Versions) {
-  claim before io.remove(removed, _) { @is_scratch(removed) or is_one_of(removed, versions) }
+  claim before io.Folder.remove(_, removed, _) {
+    @is_scratch(removed) or is_one_of(removed, versions)
+  }
 
   spare = @spare(versions)
-  held = digest_of(spare)
+  held = @digest_of(spare)
   if held == versions.original { return @discard(spare) }
   if held == versions.filled {
     // On a disk that can't swap, a power cut during the rename may leave the file with both names.
-    return if io.is_same_file(spare, @path) { @discard(spare) } else { @abandon(spare) }
+    is_the_sheet = is_same_file(@parent.stat(spare), @parent.stat(@name))
+    return if is_the_sheet { @discard(spare) } else { @abandon(spare) }
   }
 
   // Their save goes back, unless they've saved again since. That can happen during this swap too.
-  if digest_of(@path) == versions.filled and io.swap(spare, @path) {
-    if digest_of(spare) == versions.filled { return @abandon(spare) }
+  // A link may have been planted here, and in the sheet's place it would have another file filled.
+  is_link = @parent.stat(spare)?.kind == :link
+  if not is_link and @digest_of(@name) == versions.filled and @parent.swap(spare, @name) {
+    if @digest_of(spare) == versions.filled { return @abandon(spare) }
   }
 
   // Either version may have our answers in it, so the next ledger is kept.
-  fail Conflict { kept_as: @keep_beside(spare).display() }
+  kept: Path = "{parent_of(@path)}/{@keep_beside(spare)}"
+  fail Conflict { kept_as: kept.display() }
 }
 
-fn SheetFile.discard(self, spare: Path) {
+fn SheetFile.discard(self, spare: Str) {
   // The swap may not be on the disk yet, and it has to get there before the removal does.
   io.sync_parent(@path)
-  io.remove(spare)
+  @parent.remove(spare)
 }
 
 // The spare holds the filled sheet, so none of its answers has been written after all.
-fn SheetFile.abandon(self, spare: Path) {
+fn SheetFile.abandon(self, spare: Str) {
   io.sync_parent(@path)
-  for id in @next_ledger_ids() { io.remove(@next_ledger(id)) }
-  io.remove(spare)
+  for id in @next_ledger_ids() { @parent.remove(@next_ledger(id)) }
+  @parent.remove(spare)
 }
 
-fn SheetFile.kept_version(self, number: Int) -> Path { "{@path}.conflict-{number}.csv" }
+fn SheetFile.kept_version(self, number: Int) -> Text { "{@name}.conflict-{number}.csv" }
 
-fn SheetFile.keep_beside(self, spare: Path) -> Path {
+fn SheetFile.keep_beside(self, spare: Str) -> Text {
   // A run carries on after a disk error, so the spare has to be there for the next `recover`.
-  claim if fails { last io.exists(spare) returned true }
+  claim if fails { last io.Folder.exists(_, spare) returned true }
 
   var number = 1
   loop {
     kept = @kept_version(number)
-    io.rename_new(spare, kept) catch e {
+    @parent.rename_new(spare, kept) catch e {
       if e.reason is :exists {
         number += 1
         continue
       }
 
       // If it moved and only its sync failed, no later `recover` could report the conflict.
-      is_known_to_remain = io.exists(spare) catch _ { false }
+      is_known_to_remain = @parent.exists(spare) catch _ { false }
       if is_known_to_remain { fail e }
     }
 
@@ -307,13 +374,12 @@ fn SheetFile.keep_beside(self, spare: Path) -> Path {
 pub fn SheetFile.kept_versions(self) -> List<Text> {
   claim never uses files except [files.read]
 
-  sheet_name = @path.name() else panic("a regular file has a name")
-  prefix = "{system.decode_file_name(sheet_name.bytes)}.conflict-"
-  names = io.list_names(@path.parent() else ".") catch io.Error { reason: :denied, .. } {
+  prefix = "{@name}.conflict-"
+  names = io.list_names(parent_of(@path)) catch io.Error { reason: :denied, .. } {
     // A drop folder can be written to, but not listed, so try the numbers in turn.
     var count = 0
-    while io.exists(@kept_version(count + 1)) { count += 1 }
-    return List.filled_by(count, index => "{prefix}{index + 1}.csv")
+    while @parent.exists(@kept_version(count + 1)) { count += 1 }
+    return List.filled_by(count, index => @kept_version(index + 1))
   }
 
   names.filter(name => name.strip_prefix(prefix)?.strip_suffix(".csv")?.to_u64() is not none)

@@ -10,7 +10,7 @@ fn sheet_holding(text: Str) -> SheetFile {
 // Sets up what a crash leaves while "old" is being replaced with "new".
 fn crashed(sheet: Str, spare: Str) -> SheetFile {
   file = sheet_holding(sheet)
-  io.save(file.spare(Versions { original: digest("old"), filled: digest("new") }), spare)
+  file.parent.save(file.spare(Versions { original: digest("old"), filled: digest("new") }), spare)
   file
 }
 
@@ -39,7 +39,7 @@ test "a link stays a link, and the sheet keeps its mode" {
 }
 
 test "only its owner can look in the folder of answers" {
-  expect file_details.metadata(sheet_holding("old").folder, follow: false)?.mode == 0o700
+  expect file_details.metadata_of(sheet_holding("old").folder).mode == 0o700
 }
 
 test "a read-only sheet is left alone" {
@@ -87,7 +87,10 @@ test "every version that conflicts have set aside is found, whether or not its f
   var kept = List<Text>()
   for _ in 0..12 {
     expect file.kept_versions().map(name => "client/{name}").sorted() == kept.sorted()
-    io.save(file.spare(Versions { original: digest("old"), filled: digest("new") }), "edited")
+    file.parent.save(
+      file.spare(Versions { original: digest("old"), filled: digest("new") }),
+      "edited",
+    )
     expect file.recover() fails Conflict { .. }
     kept.push("client/s.csv.conflict-{kept.size + 1}.csv")
   }
@@ -110,7 +113,7 @@ test "a power cut leaves one whole version, which is the new one once `replace` 
   expect has_returned or changes < most_changes  // So no change was left out.
 
   Disk.restart(each(0..10))
-  file.recover()
+  SheetFile.open("s.csv").recover()
   expect_only(if has_returned or io.read_text("s.csv") == "new" { "new" } else { "old" })
 }
 
@@ -231,7 +234,7 @@ test "a save in the instant of the swap outlasts a power cut at any point" {
   expect Disk.power_loss_after > 0 or changes < most_changes  // So no change was left out.
 
   Disk.restart(each(0..10))
-  file.recover()
+  SheetFile.open("s.csv").recover()
   expect_only(if has_saved { "edited" } else { "old" })
 }
 
@@ -249,7 +252,7 @@ test "what a power cut leaves of an unsynced sheet isn't put back over the fille
 
   Disk.restart(each(0..10))
   if io.exists("s.csv") and io.read("s.csv") == "new".bytes {
-    file.recover()
+    SheetFile.open("s.csv").recover()
     expect_only("new")
   }
 }
@@ -288,18 +291,23 @@ test "a sheet is only read or replaced while its name leads where it did" {
   expect file.read() fails io.Error { reason: :changed, .. }
   now.expect_to_lead_to("old")
   expect io.read_text(system.any_path(at_first.target)) == "old"
-  expect io.list_names(file.folder).is_empty()
+  expect file.folder.list_names().is_empty()
 }
 
-test "a link that took the sheet's place in the instant of the swap is put back" {
+test "a link that took the sheet's place in the instant of the swap is set aside" {
   file = sheet_holding("old")
   link = each(Name.all.filter(name => name is not :plain))
   link.set_up()
-  io.rename("s.csv", file.spare(Versions { original: digest("old"), filled: digest("new") }))
+  file.parent.rename("s.csv", file.spare(Versions {
+    original: digest("old"),
+    filled: digest("new"),
+  }))
+
   io.save("s.csv", "new")
-  file.recover()
-  link.expect_to_lead_to("old")
-  expect io.list_names(file.folder).is_empty()
+  expect file.recover() fails Conflict { .. }
+  expect io.is_same_file("s.csv.conflict-1.csv", system.any_path(link.target))
+  expect io.read_text("s.csv.conflict-1.csv") == "old"
+  expect_only("new")
 }
 
 fn ledger_of(text: Str) -> SavedLedger { SavedLedger { column: "cost", contents: text.bytes } }
@@ -353,8 +361,11 @@ test "a ledger changes if and only if its sheet does, whenever the power is cut"
 
   // Only the sheet shows that a rename was half done, so a save would hide that (README.md).
   spare = file.spare(Versions { original: digest("old"), filled: digest("new") })
-  is_half_renamed = not Fs.supports_swaps and io.is_same_file(spare, "s.csv")
-  expect_ledger_to_match(file, may_save_next: not was_hasty and not is_half_renamed)
+  is_half_renamed = not Fs.supports_swaps and io.is_same_file(system.any_path(spare), "s.csv")
+  expect_ledger_to_match(
+    SheetFile.open("s.csv"),
+    may_save_next: not was_hasty and not is_half_renamed,
+  )
 }
 
 test "a ledger changes if and only if its sheet does, whichever call fails" {
