@@ -1379,3 +1379,15 @@ test "a run stops once its folder has been moved away, and the answer goes with 
     expect asked() == ["a/1", "b/2"]
   })
 }
+
+test "an answer that two columns share is outdated in both once the command changes"
+    with scenarios {
+  with_rows("", () => {
+    write_file("s.csv", "there,here,out,back\na,b,,\nc,a,,\n")
+    expect run_command("s.csv -c out -i there -- quote").exit_code == 0
+    expect run_command("s.csv -c back -i here -- quote").exit_code == 0
+    stdout = lines([outdated(2, "b"), outdated(3, "a"), "0 filled, 2 outdated, 0 failed"])
+    expect run_command("s.csv -c back -i here -- quote --air")
+      == CommandResult { exit_code: 1, stdout }
+  })
+}
