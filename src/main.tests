@@ -1391,3 +1391,41 @@ test "an answer that two columns share is outdated in both once the command chan
       == CommandResult { exit_code: 1, stdout }
   })
 }
+
+table Column | input: Str {
+  out        | "there"
+  back       | "here"
+}
+
+// Whether the rows of `back` have all of the inputs of `out`, some of them or none.
+table Overlap | sheet: Str {
+  whole       | "there,here,out,back\na,b,,\nb,a,,\n"
+  partial     | "there,here,out,back\na,c,,\nb,a,,\n"
+  separate    | "there,here,out,back\na,c,,\nb,d,,\n"
+}
+
+type Price = Int where 1 <= it <= 3
+
+test "whatever has filled which column, and however it ended, no cell is typed if nobody types" (
+  overlap: Overlap,
+  runs: List<(Column, Price, Crash?)>,
+) with scenarios {
+  with_rows("", () => {
+    write_file("s.csv", overlap.sheet)
+    for (column, price, crash) in runs {
+      arguments = "s.csv -c {column.name} -i {column.input} -- quote {price}"
+      if crash is some(kind) {
+        _ = start_command(arguments)
+        wait(command_time * 3 / 2)
+        cause(kind)
+      } else {
+        expect not run_command(arguments).stdout.contains("typed")
+      }
+    }
+
+    for column in Column.all {
+      report = run_command("s.csv -c {column.name} -i {column.input} -- quote new").stdout
+      expect not report.contains("typed")
+    }
+  })
+}
