@@ -32,7 +32,7 @@ README.md says which cells are ours under Keys. It gives the limits of rules 3 a
 - The command gets no standard input and no terminal, and has no time limit without `--timeout`. If it's stopped, so is all that it started. What it leaves running when it exits by itself is waited for if it has the command's standard output, while standard error is closed after a moment.
 - A failed row shows the last line of the command's standard error, up to 1,000 bytes.
 - A command that was cut off before its answer was saved is run again.
-- Unless a key settles whose it is, a cell is outdated if it isn't the answer for its row, but is some answer of this command, or of another command for this column. `12.5` counts as the answer `12.50`, since spreadsheets drop zeros. An answer that's reformatted in any other way counts as typed.
+- Unless a key settles whose it is, a cell is outdated if it isn't the answer for its row, but is some answer of this command, or of another that was used for this column, whichever column it was calculated for. A command has been used for a column once a run has read its rows with that command, even if it filled none, unless the command had no answers yet. `12.5` counts as the answer `12.50`, since spreadsheets drop zeros. An answer that's reformatted in any other way counts as typed.
 - A filled or refreshed row is reported by its number when it was written, and other rows by their numbers at the end of the run. If the client saves over an answer during a run, that row is filled, reported and counted again.
 - A sheet that's open for writing, changing or briefly missing is waited for, for 10 seconds, though it has to exist when the run starts. If it can't be updated in the middle of a run, the run carries on and tries later. At the start or the end, that's an error, and the answers stay saved.
 - A run looks for versions that were set aside once, as it starts. Removing one during the run doesn't change its exit code.

@@ -5,7 +5,7 @@ import ./command
 import ./journal { Journal }
 import ./ledger { Ledger }
 import ./matching
-import ./memory { Answer, Entry, Memory }
+import ./memory { Answer, Entry, Memory, Use }
 import ./report { Report }
 import ./sheet { Columns, Fill, Inputs, Row, Sheet }
 import ./sheet_file { Conflict, SavedLedger, SheetFile }
@@ -262,12 +262,13 @@ fn Run.try_to_update_sheet(edit self) {
 
   // Nothing in the sheet is ever saved as an answer.
   claim before Journal.save(_, entries) {
-    every entry in entries { entry is :typed(_) | :gone(_) }
+    every entry in entries { entry is :typed(_) | :gone(_) | :used(_) }
   }
 
   @file.recover()
   original = @file.read()
   var current = Sheet.parse(original, @job.columns)
+  @note_use()
   if current.repeated_keys.first() is some(key) { @mention_repeated(key) }
   keys = @job.columns.key.map(key_column => @follow_keys(edit current, key_column))
   typed = matching.newly_typed(current.rows, @journal.memory)
@@ -288,6 +289,12 @@ fn Run.try_to_update_sheet(edit self) {
 
   @print_fills(fills)
   @rows = current.rows
+}
+
+// A saved answer only names the column that it was calculated for, so it doesn't show this.
+fn Run.note_use(edit self) {
+  if @journal.memory.has_use() or @journal.memory.answers.is_empty() { return }
+  @journal.save([:used(Use { command: @job.command, column: @job.columns.target })])
 }
 
 // Marks each row with whose its cell is, and saves what has changed. That's worth keeping even if

@@ -32,6 +32,7 @@ test "a sample with each kind of entry loads" {
     `8e44bd79 {"type":"typed","column":"cost","inputs":["b"],"value":"free"}`,
     `e00c239b {"type":"typed","column":"cost","inputs":["c"],"value":"5"}`,
     `0c0483a9 {"type":"gone","column":"cost","inputs":["c"],"value":"5"}`,
+    `cb10393d {"type":"used","command":["quote"],"column":"days"}`,
   ]
   Fs.files["answers"] = "{lines.join("\n")}\n".bytes
   expect saved_answers() == ["a=5"]

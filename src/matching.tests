@@ -1,4 +1,4 @@
-import ./memory { Answer }
+import ./memory { Answer, Entry, Use }
 
 fn answer(inputs: Inputs, value: Str, command: Str = "quote", column: Str = "cost") -> Answer {
   Answer { command: [command], inputs, column, value }
@@ -32,6 +32,20 @@ test "another command's answer is never used, and is outdated if it was for this
   expect status(row(["a"]), known) == :unanswered
   expect status(row(["a"], "5"), known) == :outdated
   expect status(row(["a"], "6"), known) == :typed
+}
+
+test "once a command has been used for this column, all of its answers are outdated here" {
+  use = each(
+    Entry.used(Use { command: ["old"], column: "cost" }),
+    :answer(answer(["c"], "7", "old")),
+  )
+  var known = knowing([answer(["a"], "5.50", "old", column: "days")])
+  known.learn(:used(Use { command: ["old"], column: "tax" }))
+  expect status(row(["a"], "5.5"), known) == :typed
+
+  known.learn(use)
+  known.learn(:answer(answer(["b"], "6", "old", column: "days")))
+  expect status(row(["a"], each("5.5", "6")), known) == :outdated
 }
 
 test "answers outlast a new name for their column" {

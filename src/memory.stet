@@ -9,10 +9,14 @@ pub data Answer { command: List<Text>, inputs: Inputs, column: Text, value: Text
 // noted, it would look outdated as soon as the command gave the same value for another row.
 pub data TypedCell { column: Text, inputs: Inputs, value: Text }
 
+// A command was used for a column, so any of its answers may be there, whichever column it was for.
+pub data Use { command: List<Text>, column: Text }
+
 pub type Entry =
   | answer(Answer)
   | typed(TypedCell)
   | gone(TypedCell)  // No row has it now, so it mustn't hide an old answer that looks the same.
+  | used(Use)
 
 pub Entry is Json {
   is_saved = true
@@ -32,7 +36,9 @@ pub type Memory {
   pub readonly command: List<Text>,
   pub readonly column: Text,
   pub readonly answers: Map<Inputs, Text> = Map(),  // only those of this command
-  possibly_written: Set<Text> = Set(),  // any command's answers that may be in this column
+  values: Map<List<Text>, List<Text>> = Map(),      // what each command has answered
+  commands: Set<List<Text>> = Set(),                // those that were used for this column
+  possibly_written: Set<Text> = Set(),              // the values of those commands, and of this one
   typed: Set<(Inputs, Text)> = Set(),
 }
 
@@ -62,10 +68,12 @@ pub fn Memory.learn(edit self, entry: Entry) {
         @answers[answer.inputs] = answer.value
       }
 
-      if is_same_command or answer.column == @column {
-        @possibly_written.add(as_resaved(answer.value))
-      }
+      @learn_use(answer.command, answer.column)
+      value = as_resaved(answer.value)
+      if is_same_command or @commands.has(answer.command) { @possibly_written.add(value) }
+      @values.get_or_insert(answer.command, []).push(value)
     }
+    :used(use) => @learn_use(use.command, use.column)
     :typed(cell) => if cell.column == @column {
       @typed.add((copy cell.inputs, as_resaved(cell.value)))
     }
@@ -74,6 +82,15 @@ pub fn Memory.learn(edit self, entry: Entry) {
     }
   }
 }
+
+fn Memory.learn_use(edit self, command: List<Text>, column: Str) {
+  if column == @column and @commands.add(command) and @values.get(command) is some(values) {
+    @possibly_written.extend(values)
+  }
+}
+
+// Whether this command is known to have been used for this column.
+pub fn Memory.has_use(self) -> Bool { @commands.has(@command) }
 
 // Whether the cell holds this command's answer for these inputs.
 pub fn Memory.is_answer_for(self, inputs: Inputs, cell: Str) -> Bool {
