@@ -1429,3 +1429,33 @@ test "whatever has filled which column, and however it ended, no cell is typed i
     }
   })
 }
+
+fn mention_of_rename(from: Str, to: Str) -> Text {
+  "sheetfill: the column {from} is gone, so {to} is taken for its new heading\n"
+}
+
+test "our answers are refreshed under a column's new heading, and the client's stay"
+    with scenarios {
+  with_rows("a,1, b,2,--air/b/2", () => {
+    expect fill_by_key().exit_code == 0
+    write_file("s.csv", "zip,kg,price\na,1,a/1\nb,2,--air/b/2\n")
+    stdout = lines([
+      `row 2: refreshed: "a/1" is now "--air/a/1"`,
+      "0 filled, 1 refreshed, 0 outdated, 0 failed, 1 typed by hand",
+    ])
+    expect run_command("{keyed_arguments.replace("cost", "price")} --air")
+      == CommandResult { stdout, stderr: mention_of_rename("cost", "price") }
+  })
+}
+
+test "a typed price that equals its row's answer isn't ours under a new heading" with scenarios {
+  with_rows("a,2, b,2,2", () => {
+    expect run_command("s.csv -c cost -i kg --key zip -- quote").exit_code == 0
+    for weight in [2, 3] {
+      renamed = "zip,kg,price\na,2,2\nb,{weight},2\n"
+      write_file("s.csv", renamed)
+      expect run_command("s.csv -c price -i kg --key zip -- quote").exit_code == 0
+      expect read_file("s.csv") == renamed
+    }
+  })
+}
