@@ -800,16 +800,21 @@ fn compare_with_model(steps: [Step]) {
         :name_key(column) => expected.key_column = column
         :choose(choice) => expected.choice = choice
         :run(carrier) => {
-          ran = run_command(arguments_for(carrier, expected.key_column, expected.choice))
+          ran = run_command(arguments_for(carrier, expected))
+          former_heading = expected.former_heading()
           _ = expected.ask(carrier)
           expect Ending(ran.exit_code, ran.stdout) == expected.finish(carrier)
           var messages = ""
           if expected.has_version_set_aside { messages += mention_of("s.csv.conflict-1.csv") }
+          if former_heading is some(former) {
+            messages += mention_of_rename(former.name, expected.heading.name)
+          }
+
           if expected.repeated_keys().first() is some(key) { messages += mention_of_repeated(key) }
           expect ran.stderr == messages
         }
         :run_and_crash(carrier, crash, after) => {
-          process = start_command(arguments_for(carrier, expected.key_column, expected.choice))
+          process = start_command(arguments_for(carrier, expected))
           wait(command_time * after + command_time / 2)
           cause(crash)
           if expected.ask(carrier, limit: after) {
@@ -827,9 +832,9 @@ fn compare_with_model(steps: [Step]) {
   })
 }
 
-fn arguments_for(carrier: Carrier, key: KeyColumn, choice: Choice) -> Text {
-  option = if key is :unnamed { "" } else { "--key {key.name}" }
-  "s.csv -c cost -i zip -i kg {option} {choice.options} -- price {carrier.name}"
+fn arguments_for(carrier: Carrier, state: Model) -> Text {
+  key = if state.key_column is :unnamed { "" } else { "--key {state.key_column.name}" }
+  "s.csv -c {state.heading.name} -i zip -i kg {key} {state.choice.options} -- price {carrier.name}"
 }
 
 test "the sheet, the report and the command's runs match a model" (steps: List<Step>)
@@ -1457,5 +1462,33 @@ test "a typed price that equals its row's answer isn't ours under a new heading"
       expect run_command("s.csv -c price -i kg --key zip -- quote").exit_code == 0
       expect read_file("s.csv") == renamed
     }
+  })
+}
+
+test "a crash at any file operation after a rename loses nothing, whatever the heading is next"
+    with scenarios {
+  with_rows("", () => {
+    // Only the key tells of the first two rows, and only the saved answers of the other two.
+    save_rows("a,1, b,2, ,3, ,4,/3")
+    expect fill_by_key().exit_code == 0
+    rows = "a,1,a/1\nb,2,a/1\n,3,/3\n,4,/3\n"
+    write_file("s.csv", "zip,kg,price\n{rows}")
+    operation = each(1..=most_file_operations)
+    crash = each(Crash.all)
+    (_, crashed) = sim.pause_at_file_operation(
+      operation,
+      1m,
+      () => run_command(keyed_arguments.replace("cost", "price")),
+      _ => cause(crash),
+    )
+    expect crashed is none or operation < most_file_operations  // So no operation was left out.
+
+    heading = each("price", "cost", "shipping")
+    write_file("s.csv", "zip,kg,{heading}\n{rows}")
+    expect run_command("{keyed_arguments.replace("cost", heading)} --air").stdout == lines([
+      `row 2: refreshed: "a/1" is now "--air/a/1"`,
+      outdated(4, "/3"),
+      "0 filled, 1 refreshed, 1 outdated, 0 failed, 2 typed by hand",
+    ])
   })
 }

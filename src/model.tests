@@ -35,6 +35,9 @@ pub table Id | text: Str {
 // The column that runs name with --key.
 pub type KeyColumn = unnamed | id | zip
 
+// The headings that the client gives the column to fill.
+pub type Heading = cost | price | shipping
+
 pub type Method = courier | pickup
 
 // The rows that runs choose. Their headings are another column's, an input's and a key's.
@@ -54,6 +57,7 @@ pub type Edit =
   | empty_cell(u8)
   | edit_id(u8, Id)
   | edit_method(u8, Method)
+  | rename(Heading)
 
 // Unlike the program, the model knows where each cell came from.
 type Row { zip: Zip, id: Id, method: Method = :courier, cell: Text = "", is_answer: Bool = false }
@@ -67,6 +71,8 @@ data Sighting { key: Text, cell: Text, whose: Whose }
 
 pub type Model {
   rows: List<Row>,
+  pub readonly heading: Heading = :cost,
+  last_run_on: Heading = :cost,
   saved: List<(Carrier, Zip)> = [],
   seen_typed: List<(Zip, Text)> = [],
   sightings: List<Sighting> = [],
@@ -84,11 +90,12 @@ pub fn Model.new() -> Model {
 }
 
 pub fn Model.text(self) -> Text {
-  "zip,kg,cost,id,method\n{@rows.map(row => "{row.text()}\n").join("")}"
+  "zip,kg,{@heading.name},id,method\n{@rows.map(row => "{row.text()}\n").join("")}"
 }
 
 pub fn Model.edit_sheet(edit self, change: Edit) {
   if change is :add_row(zip, id) { @rows.push(Row { zip, id }) }
+  if change is :rename(heading) { @heading = heading }
   size = @rows.size
   if size == 0 { return }
 
@@ -100,7 +107,7 @@ pub fn Model.edit_sheet(edit self, change: Edit) {
     :empty_cell(at) => @rows[Int(at) % size].type_in("")
     :edit_id(at, id) => @rows[Int(at) % size].id = id
     :edit_method(at, method) => @rows[Int(at) % size].method = method
-    :add_row(_, _) => {}
+    :add_row(_, _) | :rename(_) => {}
   }
 }
 
@@ -179,8 +186,15 @@ fn Model.is_due(self, row: Row, carrier: Carrier) -> Bool {
   row.cell == "" or (@whose(row) is :ours and @answer(carrier, row.zip) != row.cell)
 }
 
+// The heading that the next run will name as gone. A rename makes no other difference.
+pub fn Model.former_heading(self) -> Heading? {
+  is_remembered = not @saved.is_empty() or not @seen_typed.is_empty() or @sighted_by is not :unnamed
+  if is_remembered and @last_run_on != @heading { @last_run_on } else { none }
+}
+
 // Starts a run, in which only `limit` commands get to end. Returns whether that was all of them.
 pub fn Model.ask(edit self, carrier: Carrier, limit: Int = Zip.all.size) -> Bool {
+  @last_run_on = @heading
   @seen_typed = @seen_typed.filter(seen => @rows.any(row => (row.zip, row.cell) == seen))
   @look_at_keys(carrier)
   var questions = List<Zip>()
