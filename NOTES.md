@@ -17,6 +17,7 @@
 11. Nothing is written in a row that `--only` doesn't choose, even if the client changes that row during the run.
 12. Without `--only`, no row is skipped.
 13. Whatever is planted in `SHEET.fill`, a run changes nothing outside it but the sheet and its versions set aside.
+14. A crash in the first run after a rename loses nothing that's remembered.
 
 README.md says which cells are ours under Keys. It gives the limits of rules 3 and 10 there, those of rule 4 under Files, and those of rule 6 under Limits.
 
@@ -32,7 +33,7 @@ README.md says which cells are ours under Keys. It gives the limits of rules 3 a
 - The command gets no standard input and no terminal, and has no time limit without `--timeout`. If it's stopped, so is all that it started. What it leaves running when it exits by itself is waited for if it has the command's standard output, while standard error is closed after a moment.
 - A failed row shows the last line of the command's standard error, up to 1,000 bytes.
 - A command that was cut off before its answer was saved is run again.
-- Unless a key settles whose it is, a cell is outdated if it isn't the answer for its row, but is some answer of this command, or of another that was used for this column, whichever column it was calculated for. A command has been used for a column once a run has read its rows with that command, even if it filled none, unless the command had no answers yet. `12.5` counts as the answer `12.50`, since spreadsheets drop zeros. An answer that's reformatted in any other way counts as typed.
+- Unless a key settles whose it is, a cell is outdated if it isn't the answer for its row, but is some answer of this command, or of another that was used for this column, whichever column it was calculated for. A command has been used for a column once a run has read its rows with that command, even if it filled none, unless it had neither `--key` nor any saved answer. `12.5` counts as the answer `12.50`, since spreadsheets drop zeros. An answer that's reformatted in any other way counts as typed.
 - A filled or refreshed row is reported by its number when it was written, and other rows by their numbers at the end of the run. If the client saves over an answer during a run, that row is filled, reported and counted again.
 - A sheet that's open for writing, changing or briefly missing is waited for, for 10 seconds, though it has to exist when the run starts. If it can't be updated in the middle of a run, the run carries on and tries later. At the start or the end, that's an error, and the answers stay saved.
 - A run looks for versions that were set aside once, as it starts. Removing one during the run doesn't change its exit code.
@@ -53,3 +54,4 @@ README.md says which cells are ours under Keys. It gives the limits of rules 3 a
 - A symbolic link to the sheet is followed, and the answers are kept beside the file that it leads to. If the sheet's name comes to lead elsewhere during a run, that run can't update it. Other hard links keep the old contents. A read-only sheet isn't replaced, except by root.
 - A link in place of any column's saved keys is refused, even without `--key`. Saved keys may have a second hard link, since they're never changed in place. A link that's planted during a run stops that run when it gets there, and so does moving `SHEET.fill`.
 - A symbolic link is never put back in the sheet's place, since it may have been planted in `SHEET.fill`. One that the client made in the instant of the swap is set aside, as in a conflict.
+- A column is remembered once a command has been used for it, or while keys or typed cells are saved for it. A run looks for a rename once, when it first reads the rows. If an earlier version saved a column's keys but not its heading, its rename is followed all the same, and standard error says that the heading wasn't saved.

@@ -6,6 +6,7 @@ import ./journal { Journal }
 import ./ledger { Ledger }
 import ./matching
 import ./memory { Answer, Entry, Memory, Use }
+import ./renaming
 import ./report { Report }
 import ./sheet { Columns, Fill, Inputs, Row, Sheet }
 import ./sheet_file { Conflict, SavedLedger, SheetFile }
@@ -28,6 +29,7 @@ type Run {
   filled_count: Int = 0,
   refreshed_count: Int = 0,
   repeated_key: Text? = none,  // the last that was mentioned
+  has_followed_renaming: Bool = false,
 }
   claim @journal.memory.command == @job.command
 
@@ -45,6 +47,8 @@ pub fn fill(path: Path, take job: Job) -> Report {
     SheetFile.recover,
     SheetFile.read_ledger,
     SheetFile.save_ledger,
+    SheetFile.other_ledger_ids,
+    SheetFile.name_ledger,
     SheetFile.kept_versions,
     Journal.open,
     Journal.save,
@@ -262,12 +266,14 @@ fn Run.try_to_update_sheet(edit self) {
 
   // Nothing in the sheet is ever saved as an answer.
   claim before Journal.save(_, entries) {
-    every entry in entries { entry is :typed(_) | :gone(_) | :used(_) }
+    every entry in entries { entry is not :answer(_) }
   }
 
   @file.recover()
   original = @file.read()
   var current = Sheet.parse(original, @job.columns)
+  if not @has_followed_renaming { renaming.follow(current.header, @file, edit @journal) }
+  @has_followed_renaming = true
   @note_use()
   if current.repeated_keys.first() is some(key) { @mention_repeated(key) }
   keys = @job.columns.key.map(key_column => @follow_keys(edit current, key_column))
@@ -291,9 +297,11 @@ fn Run.try_to_update_sheet(edit self) {
   @rows = current.rows
 }
 
-// A saved answer only names the column that it was calculated for, so it doesn't show this.
+// A saved answer only names the column that it was calculated for, so it doesn't show this. And a
+// ledger doesn't hold its column's heading, which will be needed if that's renamed.
 fn Run.note_use(edit self) {
-  if @journal.memory.has_use() or @journal.memory.answers.is_empty() { return }
+  if @journal.memory.was_used(@job.command) { return }
+  if @journal.memory.answers.is_empty() and @job.columns.key is none { return }
   @journal.save([:used(Use { command: @job.command, column: @job.columns.target })])
 }
 
@@ -312,15 +320,17 @@ fn Run.follow_keys(self, edit current: Sheet, key_column: Str) -> Ledger {
   current.set_owners(current.rows.map(row => keys.owner_of(row, @journal.memory)))
   has_changed = keys.note_rows(current.rows, current.repeated_keys)
   if is_new or has_changed {
-    @file.save_ledger(SavedLedger { column: @job.columns.target, contents: keys.encode() })
+    @file.save_ledger(SavedLedger { name: @ledger_name(), contents: keys.encode() })
   }
 
   keys
 }
 
+fn Run.ledger_name(self) -> Text { @journal.memory.ledger_name(@job.columns.target) }
+
 // It's read for each update, since only the disk knows whether one that failed had taken effect.
 fn Run.load_ledger(self, key_column: Str) -> Ledger? {
-  contents = @file.read_ledger(@job.columns.target)
+  contents = @file.read_ledger(@ledger_name())
   if contents.is_empty() { return none }
   saved = Ledger.decode(contents) catch :damaged {
     Log.line("sheetfill: the saved keys are damaged, so every key is new again")
@@ -332,14 +342,14 @@ fn Run.load_ledger(self, key_column: Str) -> Ledger? {
 
 // The ledger that will be true once these fills are in the sheet, if there has to be one.
 fn Run.ledger_after(self, take keys: Ledger?, fills: [Fill]) -> SavedLedger? {
-  column = @job.columns.target
+  name = @ledger_name()
   if edit keys is some(kept) {
     kept.note_fills(fills)
-    return SavedLedger { column, contents: kept.encode() }
+    return SavedLedger { name, contents: kept.encode() }
   }
 
   // A later run with a key would take these fills for the client's, so every key starts afresh.
-  if @file.read_ledger(column).is_empty() { none } else { SavedLedger { column, contents: [] } }
+  if @file.read_ledger(name).is_empty() { none } else { SavedLedger { name, contents: [] } }
 }
 
 fn Run.mention_repeated(edit self, key: Str) {

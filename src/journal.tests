@@ -33,11 +33,13 @@ test "a sample with each kind of entry loads" {
     `e00c239b {"type":"typed","column":"cost","inputs":["c"],"value":"5"}`,
     `0c0483a9 {"type":"gone","column":"cost","inputs":["c"],"value":"5"}`,
     `cb10393d {"type":"used","command":["quote"],"column":"days"}`,
+    `3506735f {"type":"renamed","from":"days","to":"time"}`,
   ]
   Fs.files["answers"] = "{lines.join("\n")}\n".bytes
   expect saved_answers() == ["a=5"]
   journal = reopen()
   expect journal.memory.was_typed(["b"], "free") and not journal.memory.was_typed(["c"], "5")
+  expect journal.memory.remembers("time") and not journal.memory.remembers("days")
 }
 
 test "entries that are saved together all read back" {

@@ -1492,3 +1492,58 @@ test "a crash at any file operation after a rename loses nothing, whatever the h
     ])
   })
 }
+
+fn fill_column(heading: Str, command: Str = "quote") -> CommandResult {
+  run_command("s.csv -c {heading} -i kg --key zip -- {command}")
+}
+
+test "a column is new if none is gone, or if several are, and then those are named" with scenarios {
+  with_rows("", () => {
+    write_file("s.csv", "zip,kg,cost,tax\na,1,,\n")
+    for heading in ["cost", "tax"] { expect fill_column(heading).stderr == "" }
+
+    write_file("s.csv", "zip,kg,price,duty\na,1,1,1\nb,2,,\n")
+    ran = run_command("s.csv -c price -i kg {each("", "--key zip")} -- quote --air")
+    expect ran.stdout.ends_with("1 filled, 0 outdated, 0 failed, 1 typed by hand\n")
+    expect ran.stderr
+      == "sheetfill: the column cost and the column tax are gone, "
+        + "so price is taken for a new column\n"
+
+    // They're still remembered, so with one heading back, the other's rename is followed.
+    write_file("s.csv", "zip,kg,price,duty,cost\na,1,1,1,1\n")
+    expect fill_column("price").stderr == ""
+    expect fill_column("duty", "quote --air").stderr == mention_of_rename("tax", "duty")
+    expect read_file("s.csv") == "zip,kg,price,duty,cost\na,1,1,--air/1,1\n"
+  })
+}
+
+test "a new column under a renamed one's old heading shares nothing with it" with scenarios {
+  with_rows("a,1, b,1,", () => {
+    expect fill_column("cost").exit_code == 0
+    write_file("s.csv", "zip,kg,price\na,1,1\nb,1,1\n")
+    expect fill_column("price").stderr == mention_of_rename("cost", "price")
+
+    write_file("s.csv", "zip,kg,price,cost\na,1,1,1\nb,1,1,\n")
+    stdout = lines([`row 3: filled: "--air/1"`, "1 filled, 0 outdated, 0 failed, 1 typed by hand"])
+    expect fill_column("cost", "quote --air") == CommandResult { stdout }
+    expect fill_column("price", "quote --sea").stdout
+      .ends_with("2 refreshed, 0 outdated, 0 failed\n")
+    expect read_file("s.csv") == "zip,kg,price,cost\na,1,--sea/1,1\nb,1,--sea/1,--air/1\n"
+  })
+}
+
+test "keys that an earlier version saved without their column's heading follow a rename"
+    with scenarios {
+  with_rows("", () => {
+    write_file("s.csv", "zip,kg,cost,tax\na,1,,\n")
+    for heading in ["cost", "tax"] { expect fill_column(heading).exit_code == 0 }
+    saved = read_file("s.csv.fill/answers") else panic("the run saved its answers")
+    write_file("s.csv.fill/answers", lines(saved.lines().filter(line => not line.contains("used"))))
+
+    write_file("s.csv", "zip,kg,cost,duty\na,2,1,1\n")
+    expect fill_column("duty").stderr
+      == "sheetfill: a column whose heading wasn't saved is gone, "
+        + "so duty is taken for its new heading\n"
+    expect read_file("s.csv") == "zip,kg,cost,duty\na,2,1,2\n"
+  })
+}

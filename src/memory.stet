@@ -12,11 +12,15 @@ pub data TypedCell { column: Text, inputs: Inputs, value: Text }
 // A command was used for a column, so any of its answers may be there, whichever column it was for.
 pub data Use { command: List<Text>, column: Text }
 
+// The client gave a column a new heading. Earlier entries for `from` now belong to `to`.
+pub data Renaming { from: Text, to: Text }
+
 pub type Entry =
   | answer(Answer)
   | typed(TypedCell)
   | gone(TypedCell)  // No row has it now, so it mustn't hide an old answer that looks the same.
   | used(Use)
+  | renamed(Renaming)
 
 pub Entry is Json {
   is_saved = true
@@ -31,15 +35,23 @@ pub spec fn Entry.is_answer(self, command: [Text], inputs: [Text], value: Str) -
     and answer.value == value
 }
 
+// What's remembered of one column.
+type Column {
+  // The name of its ledger. That goes with it to a new heading, so a rename takes just one entry,
+  // which a crash can't leave half done.
+  ledger_name: Text,
+  commands: Set<List<Text>> = Set(),  // those that were used for it
+  typed: Set<(Inputs, Text)> = Set(),
+}
+
 // What's known to a run that fills `column` by running `command`.
 pub type Memory {
   pub readonly command: List<Text>,
   pub readonly column: Text,
   pub readonly answers: Map<Inputs, Text> = Map(),  // only those of this command
-  values: Map<List<Text>, List<Text>> = Map(),      // what each command has answered
-  commands: Set<List<Text>> = Set(),                // those that were used for this column
-  possibly_written: Set<Text> = Set(),              // the values of those commands, and of this one
-  typed: Set<(Inputs, Text)> = Set(),
+  values: Map<List<Text>, List<Text>> = Map(),  // what each command has answered
+  columns: Map<Text, Column> = Map(),  // by heading
+  possibly_written: Set<Text> = Set(),  // the values of this command, and of this column's others
 }
 
 pub fn Memory.new(take command: List<Text>, take column: Text) -> Memory {
@@ -70,27 +82,59 @@ pub fn Memory.learn(edit self, entry: Entry) {
 
       @learn_use(answer.command, answer.column)
       value = as_resaved(answer.value)
-      if is_same_command or @commands.has(answer.command) { @possibly_written.add(value) }
+      if is_same_command or @was_used(answer.command) { @possibly_written.add(value) }
       @values.get_or_insert(answer.command, []).push(value)
     }
     :used(use) => @learn_use(use.command, use.column)
-    :typed(cell) => if cell.column == @column {
-      @typed.add((copy cell.inputs, as_resaved(cell.value)))
+    :typed(cell) => {
+      edit column = @columns.get_or_insert(cell.column, Column { ledger_name: cell.column })
+      column.typed.add((copy cell.inputs, as_resaved(cell.value)))
     }
-    :gone(cell) => if cell.column == @column {
-      _ = @typed.swap_remove((copy cell.inputs, as_resaved(cell.value)))
+    :gone(cell) => if edit @columns.get(cell.column) is some(column) {
+      _ = column.typed.swap_remove((copy cell.inputs, as_resaved(cell.value)))
     }
+    :renamed(renaming) => @learn_renaming(renaming)
   }
 }
 
-fn Memory.learn_use(edit self, command: List<Text>, column: Str) {
-  if column == @column and @commands.add(command) and @values.get(command) is some(values) {
+fn Memory.learn_use(edit self, command: List<Text>, heading: Str) {
+  edit column = @columns.get_or_insert_by(heading, () => Column { ledger_name: heading })
+  if column.commands.add(command) and heading == @column and @values.get(command) is some(values) {
     @possibly_written.extend(values)
   }
 }
 
-// Whether this command is known to have been used for this column.
-pub fn Memory.has_use(self) -> Bool { @commands.has(@command) }
+// Nothing is remembered under the new heading, so the two trade places. That way no two columns
+// ever share a ledger, even if the old heading comes back.
+fn Memory.learn_renaming(edit self, renaming: Renaming) {
+  Renaming { from, to } = renaming
+  moved = @columns.swap_remove(from) else Column { ledger_name: from }
+  unused = @columns.swap_remove(to) else Column { ledger_name: to }
+  @columns[to] = moved
+  @columns[from] = unused
+
+  @possibly_written = Set()
+  for command, values in @values {
+    if command == @command or @was_used(command) { @possibly_written.extend(values) }
+  }
+}
+
+// Whether that command is known to have been used for this column.
+pub fn Memory.was_used(self, command: List<Text>) -> Bool {
+  @columns.get(@column) is some(column) and column.commands.has(command)
+}
+
+// Every heading that an entry has named, even if nothing is remembered under it now.
+pub fn Memory.headings(self) -> List<Text> { @columns.keys() }
+
+pub fn Memory.remembers(self, heading: Str) -> Bool {
+  @columns.get(heading) is some(column)
+    and not (column.commands.is_empty() and column.typed.is_empty())
+}
+
+pub fn Memory.ledger_name(self, heading: Str) -> Text {
+  if @columns.get(heading) is some(column) { column.ledger_name } else { heading }
+}
 
 // Whether the cell holds this command's answer for these inputs.
 pub fn Memory.is_answer_for(self, inputs: Inputs, cell: Str) -> Bool {
@@ -101,12 +145,13 @@ pub fn Memory.is_answer_for(self, inputs: Inputs, cell: Str) -> Bool {
 pub fn Memory.may_have_written(self, cell: Str) -> Bool { @possibly_written.has(as_resaved(cell)) }
 
 pub fn Memory.was_typed(self, inputs: Inputs, cell: Str) -> Bool {
-  @typed.has((copy inputs, as_resaved(cell)))
+  @columns.get(@column) is some(column) and column.typed.has((copy inputs, as_resaved(cell)))
 }
 
 // The cells that are remembered as typed, but that none of these rows has.
 pub fn Memory.gone_from(self, rows: [Row]) -> List<TypedCell> {
-  var gone = copy @typed
+  column = @columns.get(@column) else return []
+  var gone = copy column.typed
   for row in rows {
     if row.cell != "" {
       _ = gone.swap_remove((copy row.inputs, as_resaved(row.cell)))

@@ -52,6 +52,7 @@ pub data Fill {
 
 pub type Sheet {
   pub readonly text: Str,
+  pub readonly header: List<Text>,
   pub readonly target: Size,
   pub readonly rows: List<Row>,
   pub readonly repeated_keys: List<Text>,  // in the order of their highest rows
@@ -157,7 +158,7 @@ pub fn Sheet.parse(bytes: [u8], columns: Columns) -> Sheet {
   }
 
   repeated_keys = drop_repeated_keys(edit rows)
-  Sheet { text, target, rows, repeated_keys }
+  Sheet { text, header, target, rows, repeated_keys }
 }
 
 // Takes each key that several rows share from all of them, and returns those keys.

@@ -36,7 +36,7 @@ pub Conflict is Shown {
 }
 
 // The saved form of what's remembered about a column's keys. It's empty if nothing is.
-pub data SavedLedger { column: Text, contents: List<u8> }
+pub data SavedLedger { name: Text, contents: List<u8> }
 
 const spare_prefix = "spare-"
 const ledger_prefix = "keys-"
@@ -121,20 +121,40 @@ fn SheetFile.read_whole(self, name: Str) -> List<u8> {
 }
 
 // Call `recover` first, or this may be the ledger from before the last `replace`.
-pub fn SheetFile.read_ledger(self, column: Str) -> List<u8> {
+pub fn SheetFile.read_ledger(self, name: Str) -> List<u8> {
   claim never uses files except [files.read]
 
-  @parent.read(@ledger(digest(column))) catch io.Error { reason: :missing, .. } { [] }
+  @parent.read(@ledger(digest(name))) catch io.Error { reason: :missing, .. } { [] }
 }
 
 pub fn SheetFile.save_ledger(self, saved: SavedLedger) {
   claim never uses files except [io.Folder.save]
-  claim before io.Folder.save(_, path, _, _, _) { path == @ledger(digest(saved.column)) }
+  claim before io.Folder.save(_, path, _, _, _) { path == @ledger(digest(saved.name)) }
 
-  @parent.save(@ledger(digest(saved.column)), saved.contents)
+  @parent.save(@ledger(digest(saved.name)), saved.contents)
 }
 
-// A heading may hold anything, so the files are named by its digest.
+// The ids of the ledgers that hold something, apart from those with these names.
+pub fn SheetFile.other_ledger_ids(self, names: [Text]) -> List<Text> {
+  claim never uses files except [files.read]
+
+  known = Set.of(names.map(name => digest(name)))
+  @folder.list().filter_map(entry => {
+    id = try entry.name.strip_prefix(ledger_prefix)
+    if entry.stat.size == 0 or known.has(id) { none } else { copy id }
+  })
+}
+
+pub fn SheetFile.name_ledger(self, id: Str, name: Str) {
+  claim never uses files except [io.Folder.rename]
+  claim before io.Folder.rename(_, source, target, _, _) {
+    source == @ledger(id) and target == @ledger(digest(name))
+  }
+
+  @parent.rename(@ledger(id), @ledger(digest(name)))
+}
+
+// A ledger's name is a heading, which may hold anything, so its id is a digest of that.
 fn SheetFile.ledger(self, id: Str) -> Text { @in_folder("{ledger_prefix}{id}") }
 
 fn SheetFile.next_ledger(self, id: Str) -> Text { @in_folder("{next_ledger_prefix}{id}") }
@@ -172,7 +192,7 @@ pub fn SheetFile.replace(self, original: [u8], filled: [u8], next: SavedLedger? 
 
   claim before io.Folder.save(_, path, data, _, durable) {
     next is some(saved)
-      and path == @next_ledger(digest(saved.column))
+      and path == @next_ledger(digest(saved.name))
       and data == saved.contents
       and durable
   }
@@ -208,7 +228,7 @@ pub fn SheetFile.replace(self, original: [u8], filled: [u8], next: SavedLedger? 
     fail e
   }
 
-  if next is some(saved) { @adopt_next_ledger(digest(saved.column)) }
+  if next is some(saved) { @adopt_next_ledger(digest(saved.name)) }
 }
 
 // The digests of a sheet before and after it was filled. They're in the spare file's name, so that
@@ -265,7 +285,7 @@ fn SheetFile.swap_in(self, versions: Versions, original: [u8], filled: [u8], nex
   @parent.stage(@name, filled, at: @draft())
   @parent.rename_new(@draft(), spare)
   if next is some(saved) {
-    @parent.save(@next_ledger(digest(saved.column)), saved.contents)
+    @parent.save(@next_ledger(digest(saved.name)), saved.contents)
   }
 
   @parent.sync(@name)  // Most editors don't.

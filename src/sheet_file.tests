@@ -310,7 +310,7 @@ test "a link that took the sheet's place in the instant of the swap is set aside
   expect_only("new")
 }
 
-fn ledger_of(text: Str) -> SavedLedger { SavedLedger { column: "cost", contents: text.bytes } }
+fn ledger_of(text: Str) -> SavedLedger { SavedLedger { name: "cost", contents: text.bytes } }
 
 // Each ledger holds the same word as the sheet that it's true of.
 fn sheet_with_ledger() -> SheetFile {
@@ -345,7 +345,7 @@ fn expect_ledger_to_match(file: SheetFile, may_save_next: Bool) {
 
 test "each column has its own ledger, whatever its heading" {
   file = sheet_with_ledger()
-  file.replace("old", "new", SavedLedger { column: "../a/b", contents: "new".bytes })
+  file.replace("old", "new", SavedLedger { name: "../a/b", contents: "new".bytes })
   expect ["cost", "../a/b", ""].map(column => file.read_ledger(column).utf8_lossy())
     == ["old", "new", ""]
 }

@@ -1,0 +1,53 @@
+// Tells a column that the client has renamed from a new one, and moves what's remembered of it.
+import ./journal { Journal }
+import ./memory { Memory, Renaming }
+import ./sheet_file { SheetFile }
+
+// A remembered column whose heading is no longer in the header.
+type Gone =
+  | heading(Text)
+  | ledger(id: Text)  // Earlier versions could save a column's keys and not its heading.
+
+Gone is Shown {
+  fn text(self) -> LogLine {
+    match self {
+      :heading(heading) => "the column {heading}"
+      :ledger(_) => "a column whose heading wasn't saved"
+    }
+  }
+}
+
+// If nothing is remembered of the column to fill and just one column is gone, it's that column.
+pub fn follow(header: [Text], file: SheetFile, edit journal: Journal) {
+  to = journal.memory.column
+  if is_remembered(to, file, journal.memory) { return }
+
+  match gone_from(header, file, journal.memory) {
+    [] => {}
+    [gone] => {
+      // If it were said afterward, a crash could leave it unsaid for good.
+      Log.line("sheetfill: {gone} is gone, so {to} is taken for its new heading")
+      match gone {
+        :heading(from) => journal.save([:renamed(Renaming { from, to })])
+        :ledger(id) => file.name_ledger(id, journal.memory.ledger_name(to))
+      }
+    }
+    several => {
+      var names: LogLine = "{several[0]}"
+      for gone in several[1..] { names.add(" and {gone}") }
+      Log.line("sheetfill: {names} are gone, so {to} is taken for a new column")
+    }
+  }
+}
+
+fn is_remembered(heading: Str, file: SheetFile, memory: Memory) -> Bool {
+  memory.remembers(heading) or not file.read_ledger(memory.ledger_name(heading)).is_empty()
+}
+
+fn gone_from(header: [Text], file: SheetFile, memory: Memory) -> List<Gone> {
+  headings = memory.headings().sorted()
+  named =
+    headings.filter(heading => not header.has(heading) and is_remembered(heading, file, memory))
+  ids = file.other_ledger_ids((headings + header).map(heading => memory.ledger_name(heading)))
+  named.map(heading => Gone.heading(heading)) + ids.map(id => Gone.ledger(id))
+}
