@@ -1547,3 +1547,31 @@ test "keys that an earlier version saved without their column's heading follow a
     expect read_file("s.csv") == "zip,kg,cost,duty\na,2,1,2\n"
   })
 }
+
+test "a typed price stays after its key was repeated, or after a fill without a key"
+    with scenarios {
+  with_rows("a,2, b,1,", () => {
+    expect fill_column("cost").exit_code == 0
+    save_rows("a,2,2 b,2,2")
+    expect fill_column("cost").stdout.ends_with("1 typed by hand\n")
+
+    if each(true, false) {
+      save_rows("a,2,2 b,2,2 b,5,")
+      expect fill_column("cost").stderr == mention_of_repeated("b")
+    } else {
+      save_rows("a,2,2 b,2,2 c,5,")
+      expect run_command("s.csv -c cost -i kg -- quote").exit_code == 0
+    }
+
+    save_rows("a,2,2 b,2,2")
+    expect fill_column("cost") == CommandResult { stdout: "0 filled, 0 outdated, 0 failed\n" }
+    save_rows("a,3,2 b,3,2")
+    stdout = lines([
+      `row 2: refreshed: "2" is now "3"`,
+      outdated(3, "2"),
+      "0 filled, 1 refreshed, 1 outdated, 0 failed",
+    ])
+    expect fill_column("cost") == CommandResult { exit_code: 1, stdout }
+    expect_rows("a,3,3 b,3,2")
+  })
+}
