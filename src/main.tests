@@ -1575,3 +1575,46 @@ test "a typed price stays after its key was repeated, or after a fill without a 
     expect_rows("a,3,3 b,3,2")
   })
 }
+
+// What the sheet has in place of the client's row, whose key is b.
+table Company        | rows: Str {
+  alone              | "b,KG,2"
+  deleted            | ""
+  below_an_empty_one | "b,5, b,KG,2"
+  above_its_copy     | "b,KG,2 b,2,2"
+}
+
+type Weight = Int where 1 <= it <= 3
+
+data Visit { company: Company, weight: Weight, has_key: Bool, crash: Crash? }
+
+test "whatever runs follow, a price that was typed under a known key is never replaced" (
+  visits: List<Visit>,
+) with scenarios {
+  with_rows("a,2, b,1,", () => {
+    expect fill_column("cost").exit_code == 0
+    save_rows("a,2,2 b,2,2")
+
+    // A run has to see the row, but needn't have a key or find it alone.
+    first = Visit {
+      company: each(Company.alone, :below_an_empty_one),
+      weight: 2,
+      has_key: each(true, false),
+      crash: none,
+    }
+
+    last: List<Visit> =
+      [2, 3].map(weight => Visit { company: :alone, weight, has_key: true, crash: none })
+    for visit in [first] + visits + last {
+      rows = visit.company.rows.replace("KG", "{visit.weight}")
+      save_rows("c,4, {rows}")
+      arguments = "s.csv -c cost -i kg {if visit.has_key { "--key zip" } else { "" }} -- quote"
+      _ = start_command(arguments)
+      wait(if visit.crash is none { 1m } else { 1s })
+      if visit.crash is some(crash) { cause(crash) }
+      if visit.company is not :deleted {
+        expect read_file("s.csv")?.contains("\nb,{visit.weight},2\n") == true
+      }
+    }
+  })
+}

@@ -76,6 +76,7 @@ pub type Model {
   saved: List<(Carrier, Zip)> = [],
   seen_typed: List<(Zip, Text)> = [],
   sightings: List<Sighting> = [],
+  once_clients: List<(Text, Text)> = [],  // cells that were the client's when their keys became new
   sighted_by: KeyColumn = :unnamed,
   pub key_column: KeyColumn = :unnamed,
   pub choice: Choice = :every_row,
@@ -121,21 +122,21 @@ fn Model.is_any_answer(self, cell: Str) -> Bool {
   @saved.any(((carrier, zip)) => price_of(carrier, zip) == cell)
 }
 
-fn Model.key_text(self, row: Row) -> Str {
-  match @key_column {
+fn Row.under(self, column: KeyColumn) -> Text {
+  match column {
     :unnamed => ""
-    :id => row.id.text
-    :zip => row.zip.name
+    :id => @id.text
+    :zip => @zip.name
   }
 }
 
 pub fn Model.repeated_keys(self) -> List<Text> {
-  keys: List<Text> = @rows.map(row => copy @key_text(row))
+  keys: List<Text> = @rows.map(row => row.under(@key_column))
   keys.filter(key => key != "" and keys.count(other => other == key) > 1)
 }
 
 fn Model.key(self, row: Row) -> Text? {
-  key = @key_text(row)
+  key = row.under(@key_column)
   if key == "" or @repeated_keys().has(key) { none } else { key }
 }
 
@@ -144,11 +145,40 @@ fn Model.whose(self, row: Row) -> Whose {
   @sightings.last_where(seen => seen.key == key)?.whose else :unsettled
 }
 
+fn Model.cells_under(self, key: Str) -> List<Text> {
+  @rows.filter(row => row.under(@sighted_by) == key).map(row => copy row.cell)
+}
+
+// A deleted row is taken to keep its value.
+fn Model.keeps(self, key: Str, cell: Str) -> Bool {
+  @cells_under(key).is_empty() or @cells_under(key).has(cell)
+}
+
+fn Model.drop_changed_cells(edit self) {
+  @once_clients = @once_clients.filter(((key, cell)) => @keeps(key, cell))
+}
+
+fn Model.make_new(edit self, key: Str) {
+  past = @sightings.filter(seen => seen.key == key)
+  latest = past.last() else return
+  if @keeps(key, latest.cell) {
+    if latest.whose is :clients { @once_clients.push((copy key, latest.cell)) }
+  } else {
+    for cell in @cells_under(key) {
+      was_ours = past.any(seen => seen.whose is :ours and seen.cell == cell)
+      if cell != "" and not was_ours { @once_clients.push((copy key, cell)) }
+    }
+  }
+
+  @sightings = @sightings.filter(seen => seen.key != key)
+}
+
 fn Model.look_at_keys(edit self, carrier: Carrier) {
   if @key_column is :unnamed { return }
-  if @sighted_by != @key_column { @sightings = [] }
+  if @sighted_by != @key_column { (@sightings, @once_clients) = ([], []) }
   @sighted_by = @key_column
-  @sightings = @sightings.filter(seen => not @repeated_keys().has(seen.key))
+  @drop_changed_cells()
+  for key in @repeated_keys() { @make_new(key) }
   for row in @rows {
     key = @key(row) else continue
     past = @sightings.filter(seen => seen.key == key)
@@ -161,7 +191,7 @@ fn Model.look_at_keys(edit self, carrier: Carrier) {
     } else if not past.is_empty() and not was_ours {
       :clients
     } else if @answer(carrier, row.zip) == row.cell {
-      if was_typed { :unsettled } else { :ours }
+      if was_typed or @once_clients.has((key, row.cell)) { :unsettled } else { :ours }
     } else if was_typed or not @is_any_answer(row.cell) {
       :clients
     } else {
@@ -230,8 +260,12 @@ fn Model.filled(self, row: Row, carrier: Carrier) -> Row? {
 }
 
 fn Model.write(edit self, index: Size, filled: Row) {
+  if @key_column is :unnamed {
+    @drop_changed_cells()
+    for seen in copy @sightings { @make_new(seen.key) }
+  }
+
   @rows[index] = filled
-  if @key_column is :unnamed { @sightings = [] }
   if @key(filled) is some(key) {
     @sightings.push(Sighting { key, cell: filled.cell, whose: :ours })
   }
