@@ -18,8 +18,9 @@
 12. Without `--only`, no row is skipped.
 13. Whatever is planted in `SHEET.fill`, a run changes nothing outside it but the sheet and its versions set aside.
 14. A crash in the first run after a rename loses nothing that's remembered.
+15. Neither a repeated key nor a fill without `--key` makes a client's cell ours.
 
-README.md says which cells are ours under Keys. It gives the limits of rules 3 and 10 there, those of rule 4 under Files, and those of rule 6 under Limits.
+README.md says which cells are ours under Keys. It gives the limits of rules 3, 10 and 15 there, those of rule 4 under Files, and those of rule 6 under Limits.
 
 ## Other rules
 - The sheet has to be valid CSV in UTF-8, with or without a byte-order mark. Anything else is refused, not guessed at or repaired.
@@ -42,7 +43,9 @@ README.md says which cells are ours under Keys. It gives the limits of rules 3 a
 - Keys match by their exact text, so `1.0` isn't `1`, and a space is a key. In a cell of the column to fill, `12.5` counts as `12.50`, so that isn't a change.
 - Under a new key, a cell that holds its row's answer but is remembered as typed is neither ours nor the client's. It's never replaced, and is judged as without a key.
 - A cell that was left alone doesn't become ours when its inputs are put back.
-- A cell that only its key shows to be the client's isn't also remembered as typed by its value and inputs. So if its key becomes new again while it holds its row's answer, it becomes ours.
+- A cell that only its key shows to be the client's isn't also remembered as typed by its value and inputs. So if its key changes, or another key column is named, while it holds its row's answer, it becomes ours.
+- A cell that changed just before its key was repeated, or before a fill without `--key`, was the client's then, though no keyed run had seen it. If no row of a repeated key has the value that was last seen, each of them may be that cell, so none becomes ours.
+- Such a cell keeps its value while some row with its key has it, or no row has its key. A run without `--key` only looks at that when it fills.
 - A row with extra cells has no key. It doesn't make another row's key repeated, and what's remembered of its own key is kept.
 - The first repeated key is that of the highest row that shares its key. It's named once, and again only if that changes during the run. It doesn't affect the exit code.
 - A run only makes keys new by naming another key column if it gets as far as reading the rows. A run without `--key` only does so if its fill reaches the sheet.

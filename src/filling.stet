@@ -286,7 +286,7 @@ fn Run.try_to_update_sheet(edit self) {
   if not fills.is_empty() {
     filled = current.text_with(fills)
     proof matching.fills_reach_their_rows(current, @job.columns, @journal.memory, filled)
-    @file.replace(original, filled, @ledger_after(keys, fills)) catch e {
+    @file.replace(original, filled, @ledger_after(keys, current, fills)) catch e {
       // If it failed after the swap, the next try will find nothing to fill and report.
       if @file.is_known_to_hold(filled) { @print_fills(fills) }
       fail e
@@ -318,8 +318,9 @@ fn Run.follow_keys(self, edit current: Sheet, key_column: Str) -> Ledger {
   is_new = saved is none
   var keys = saved else Ledger.new(key_column)
   current.set_owners(current.rows.map(row => keys.owner_of(row, @journal.memory)))
-  has_changed = keys.note_rows(current.rows, current.repeated_keys)
-  if is_new or has_changed {
+  has_changed = keys.note_rows(current.rows)
+  has_repeats = keys.make_all_new(current.repeated_keys, current)
+  if is_new or has_changed or has_repeats {
     @file.save_ledger(SavedLedger { name: @ledger_name(), contents: keys.encode() })
   }
 
@@ -332,24 +333,31 @@ fn Run.ledger_name(self) -> Text { @journal.memory.ledger_name(@job.columns.targ
 fn Run.load_ledger(self, key_column: Str) -> Ledger? {
   contents = @file.read_ledger(@ledger_name())
   if contents.is_empty() { return none }
-  saved = Ledger.decode(contents) catch :damaged {
-    Log.line("sheetfill: the saved keys are damaged, so every key is new again")
-    return none
-  }
-
+  saved = try decode_ledger(contents)
   if saved.key_column == key_column { saved } else { none }
 }
 
+fn decode_ledger(contents: [u8]) -> Ledger? {
+  Ledger.decode(contents) catch :damaged {
+    Log.line("sheetfill: the saved keys are damaged, so every key is new again")
+    return none
+  }
+}
+
 // The ledger that will be true once these fills are in the sheet, if there has to be one.
-fn Run.ledger_after(self, take keys: Ledger?, fills: [Fill]) -> SavedLedger? {
+fn Run.ledger_after(self, take keys: Ledger?, current: Sheet, fills: [Fill]) -> SavedLedger? {
   name = @ledger_name()
   if edit keys is some(kept) {
     kept.note_fills(fills)
     return SavedLedger { name, contents: kept.encode() }
   }
 
-  // A later run with a key would take these fills for the client's, so every key starts afresh.
-  if @file.read_ledger(name).is_empty() { none } else { SavedLedger { name, contents: [] } }
+  // A later run with a key would take these fills for the client's, so every key is new again.
+  contents = @file.read_ledger(name)
+  if contents.is_empty() { return none }
+  var saved = decode_ledger(contents) else return SavedLedger { name, contents: [] }
+  has_changed = saved.make_all_new(saved.known_keys(), current)
+  if has_changed { SavedLedger { name, contents: saved.encode() } } else { none }
 }
 
 fn Run.mention_repeated(edit self, key: Str) {

@@ -3,10 +3,16 @@ import bytes { Bytes }
 import crc
 import ./matching
 import ./memory { Memory, is_same_value }
-import ./sheet { Fill, Owner, Row }
+import ./sheet { Fill, Owner, Row, Sheet }
 
 // A key stays here while no row has it, since the client may bring its row back.
-pub type Ledger { pub readonly key_column: Text, histories: Map<Text, History> = Map() }
+pub type Ledger {
+  pub readonly key_column: Text,
+  histories: Map<Text, History> = Map(),
+
+  // The cells that were the client's when their key became new, for as long as they stay under it.
+  clients_cells: Map<Text, List<Text>> = Map(),
+}
 
 pub Ledger is Bytes { is_saved = true }
 
@@ -55,10 +61,18 @@ spec fn Ledger.is_in_doubt(self, key: Text, cell: Text) -> Bool {
     and any answer in history.former_answers { is_same_value(answer, cell) }
 }
 
+fn Ledger.was_clients(self, key: Str, cell: Str) -> Bool {
+  @clients_cells.get(key) is some(cells) and has_value(cells, cell)
+}
+
+fn has_value(cells: [Text], value: Str) -> Bool { cells.any(cell => is_same_value(cell, value)) }
+
 pub spec fn Ledger.is_ours(self, row: Row, memory: Memory) -> Bool {
   key = row.key else return false
-  looks_like_ours =
-    memory.is_answer_for(row.inputs, row.cell) and not memory.was_typed(row.inputs, row.cell)
+  looks_like_ours = memory.is_answer_for(row.inputs, row.cell)
+    and not memory.was_typed(row.inputs, row.cell)
+    and not (@clients_cells.get(key) is some(cells)
+      and any cell in cells { is_same_value(cell, row.cell) })
   row.cell != ""
     and (@is_still_ours(key, row.cell) or (@is_in_doubt(key, row.cell) and looks_like_ours))
 }
@@ -78,34 +92,85 @@ pub fn Ledger.owner_of(self, row: Row, memory: Memory) -> Owner {
 
   key = row.key else return :unknown
   if row.cell == "" { return :unknown }
-  history = @histories.get(key) else return likely_owner(row, memory)
+  history = @histories.get(key) else return @likely_owner(key, row, memory)
   if is_same_value(history.cell, row.cell) { return history.owner }
 
   // The client may have saved an old copy, or may have typed the old price on purpose.
-  has_changed_back = history.former_answers.any(answer => is_same_value(answer, row.cell))
-  if has_changed_back { likely_owner(row, memory) } else { :client }
+  has_changed_back = has_value(history.former_answers, row.cell)
+  if has_changed_back { @likely_owner(key, row, memory) } else { :client }
 }
 
-fn likely_owner(row: Row, memory: Memory) -> Owner {
+fn Ledger.likely_owner(self, key: Str, row: Row, memory: Memory) -> Owner {
   match matching.judge_by_contents(row, memory) {
     :typed => :client
-    :current if not memory.was_typed(row.inputs, row.cell) => :ours
+    :current if not memory.was_typed(row.inputs, row.cell) and not @was_clients(key, row.cell) =>
+      :ours
     else => :unknown
   }
 }
 
 // Takes note of rows that have their owners, and returns whether anything had changed.
-pub fn Ledger.note_rows(edit self, rows: [Row], repeated_keys: [Text]) -> Bool {
+pub fn Ledger.note_rows(edit self, rows: [Row]) -> Bool {
   var has_changed = false
-  for key in repeated_keys {
-    if @histories.swap_remove(key) is not none { has_changed = true }
-  }
-
   for row in rows {
-    if row.key is some(key) and @note(key, row.cell, row.owner) { has_changed = true }
+    key = row.key else continue
+    if @note(key, row.cell, row.owner) { has_changed = true }
+    if @clients_cells.has(key) and @drop_changed_cells(key, [row.cell]) { has_changed = true }
   }
 
   has_changed
+}
+
+pub fn Ledger.known_keys(self) -> List<Text> { @histories.keys() + @clients_cells.keys() }
+
+// Returns whether anything had changed.
+pub fn Ledger.make_all_new(edit self, keys: [Text], current: Sheet) -> Bool {
+  known = keys.filter(key => @histories.has(key) or @clients_cells.has(key))
+  var has_changed = false
+  for key, cells in current.cells_by_key(@key_column, known) {
+    if @make_new(key, cells) { has_changed = true }
+  }
+
+  has_changed
+}
+
+// Forgets all about a key, apart from which of the cells that are now under it are the client's.
+// Returns whether anything had changed.
+fn Ledger.make_new(edit self, key: Str, cells: [Text]) -> Bool {
+  claim not @histories.has(key)
+
+  // A cell of the client's stays so while a row keeps it, or no row has the key.
+  claim if (old @histories).get(key) is some(history) and history.owner is :client {
+    if cells.is_empty() or has_value(cells, history.cell) { @was_clients(key, history.cell) }
+  }
+
+  has_dropped = @drop_changed_cells(key, cells)
+  history = @histories.swap_remove(key) else return has_dropped
+  for cell in history.clients_among(cells) {
+    @clients_cells.get_or_insert(key, []).push_unique(cell)
+  }
+
+  true
+}
+
+fn History.clients_among(self, cells: [Text]) -> List<Text> {
+  if cells.is_empty() or has_value(cells, @cell) {
+    return if @owner is :client { [@cell] } else { [] }
+  }
+
+  // The client has changed the cell. If the key is repeated, any of these may be the one.
+  cells.filter(cell => cell != "" and not has_value(@former_answers, cell))
+}
+
+// Returns whether a cell that was the client's is no longer among those under its key.
+fn Ledger.drop_changed_cells(edit self, key: Str, cells: [Text]) -> Bool {
+  if cells.is_empty() { return false }  // The client may bring the row back.
+  edit kept = @clients_cells.get(key) else return false
+  size = kept.size
+  kept.retain(cell => has_value(cells, cell))
+  has_dropped = kept.size < size
+  if kept.is_empty() { _ = @clients_cells.swap_remove(key) }
+  has_dropped
 }
 
 pub fn Ledger.note_fills(edit self, fills: [Fill]) {

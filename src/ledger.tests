@@ -15,7 +15,7 @@ fn row(input: Str, cell: Str) -> Row { Row { number: 2, inputs: [input], cell, k
 // Does what a run does on reading a sheet with just this row.
 fn Ledger.see(edit self, input: Str, cell: Str) -> Owner {
   owner = @owner_of(row(input, cell), known())
-  _ = @note_rows([Row { ..row(input, cell), owner }], [])
+  _ = @note_rows([Row { ..row(input, cell), owner }])
   owner
 }
 
@@ -61,18 +61,40 @@ test "a value that the client comes back to was never ours" {
 
 test "a key is remembered while its row is deleted, but not once it's repeated" {
   var ledger = filled_with(["4.50"])
-  expect not ledger.note_rows([], [])
+  expect not ledger.note_rows([])
   expect ledger.see("b", "4.50") == :ours
-  expect ledger.note_rows([], ["A1"])
-  expect not ledger.note_rows([], ["A1"])
+  expect ledger.make_new("A1", ["4.50", ""])
+  expect not ledger.make_new("A1", ["4.50", ""])
   expect ledger.see("b", "4.50") == :unknown
+}
+
+test "a cell that was the client's when its key became new isn't ours while it keeps its value" {
+  var ledger = filled_with(["8.50"])
+  if each(true, false) { expect ledger.see("a", "4.50") == :client }
+  expect ledger.make_new("A1", each(["4.5"], ["", "4.50"]))
+  for _ in 0..2 {
+    expect ledger.see("a", "4.50") == :unknown
+    expect ledger.make_new("A1", each([], ["4.50", "8.50"]))
+  }
+
+  // Once it has gone, the same value is as under any new key.
+  if each(true, false) { _ = ledger.see("a", "") }
+  expect ledger.make_new("A1", ["", ""])
+  expect ledger.see("a", "4.50") == :ours
+}
+
+test "a row that joins a key, or a cell that has changed back, isn't taken for the client's" {
+  (answers, cells) = each(("8.50", "8.50,4.50"), ("8.50", ","), ("4.50,8.50", "4.50"))
+  var ledger = filled_with(answers.split(',').list())
+  expect ledger.make_new("A1", cells.split(',').map(cell => copy cell))
+  expect ledger.see("a", "4.50") == :ours
 }
 
 test "a row with no key has no owner, and leaves no trace" {
   var ledger = Ledger.new("id")
   keyless = Row { ..row("a", each("4.50", "free")), key: none }
   expect ledger.owner_of(keyless, known()) == :unknown
-  expect not ledger.note_rows([keyless], [])
+  expect not ledger.note_rows([keyless])
 }
 
 test "a ledger reads back, unless it's cut short or any byte is damaged" {

@@ -858,6 +858,24 @@ test "runs that follow a key match the model" (rounds: List<(Step, Carrier?)>) w
   compare_in_rounds([:name_key(:id), :run(:ground)], rounds)
 }
 
+test "runs after a typed price's key has become new match the model" (
+  rounds: List<(Step, Carrier?)>,
+) with scenarios {
+  // The client makes the third row's price its answer, and a new row repeats its key or is filled.
+  start: List<Step> = [
+    :name_key(:id),
+    :run(:ground),
+    :change(:edit_zip(2, :a)),
+    :change(:type_cell(2, :five)),
+    :change(:add_row(:b, :third)),
+    :name_key(each(KeyColumn.id, :unnamed)),
+    :run(:ground),
+    :name_key(:id),
+    :change(:delete_row(3)),
+  ]
+  compare_in_rounds(start, rounds)
+}
+
 test "runs that choose rows match the model" (key: KeyColumn, rounds: List<(Step, Carrier?)>)
     with scenarios {
   start: List<Step> = [
@@ -1616,5 +1634,22 @@ test "whatever runs follow, a price that was typed under a known key is never re
         expect read_file("s.csv")?.contains("\nb,{visit.weight},2\n") == true
       }
     }
+  })
+}
+
+test "a cell of the client's can become ours once it's emptied, or another key has been named"
+    with scenarios {
+  with_rows("a,2, b,1,", () => {
+    expect fill_column("cost").exit_code == 0
+    save_rows("a,2,2 b,2,2 c,4,")
+    expect run_command("s.csv -c cost -i kg -- quote").exit_code == 0
+    key = each("", "--key kg")
+    if key == "" { save_rows("a,2,2 b,2,") }
+    expect run_command("s.csv -c cost -i kg {key} -- quote").exit_code == 0
+
+    expect fill_column("cost").exit_code == 0
+    save_rows("b,3,2")
+    expect fill_column("cost").exit_code == 0
+    expect_rows("b,3,3")
   })
 }

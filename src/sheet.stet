@@ -184,6 +184,25 @@ fn find_repeated_keys(rows: [Row]) -> Set<Text> {
   repeated
 }
 
+// The cells to fill in the rows that have each of these keys under that heading. No row has a key
+// unless the heading is there just once.
+pub fn Sheet.cells_by_key(self, heading: Str, keys: [Text]) -> Map<Text, List<Text>> {
+  var found = Map.of(keys, key => (copy key, List<Text>()))
+  if found.is_empty() { return found }
+  column = find_column(@header, heading) catch _ { return found }
+
+  var reader = csv.reader(@text, ',')
+  _ = next_row(edit reader)  // the header
+  while next_row(edit reader) {
+    if reader.row.size <= @header.size
+        and edit found.get(cell_at(reader.row, column)) is some(cells) {
+      cells.push(cell_at(reader.row, @target))
+    }
+  }
+
+  found
+}
+
 pub fn Sheet.set_owners(edit self, owners: [Owner]) {
   require owners.size == @rows.size
 

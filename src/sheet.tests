@@ -147,3 +147,11 @@ test "every empty cell of any sheet that's accepted can be filled" (
   expect rows_of(filled)
     == sheet.rows.map(row => if row.cell == "" { Row { ..row, cell: "7" } } else { row })
 }
+
+test "cells are found by key, but not in a row with extra cells or under a heading in doubt" {
+  text = "id,kg,cost,twice,twice\nA,1,4\nB,1,5,A,A\nA,2\nA,3,6,,,\n"
+  parsed = Sheet.parse(text, Columns { target: "cost", inputs: ["kg"] })
+  found = parsed.cells_by_key("id", ["A", "C"])
+  expect found.keys() == ["A", "C"] and found.values() == [["4", ""], []]
+  expect parsed.cells_by_key(each("twice", "missing"), ["A"]).values() == [[]]
+}
