@@ -72,7 +72,7 @@ fn run(options: Options) -> u8 {
 fn main() -> u8 {
   claim every run returned exit_code { result == exit_code }
 
-  options = cli.read<Options>("sheetfill") catch e { return cli.report(e) }
+  options = cli.read<Options>("sheetfill", reject_repeats: true) catch e { return cli.report(e) }
   (exit_code, received) = sockets.until_signal([:int, :term, :hup], 1m, () => run(options))
   if received is some(signal) { Signals.exit_with_signal(signal) }
   exit_code
