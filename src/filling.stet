@@ -272,9 +272,7 @@ fn Run.try_to_update_sheet(edit self) {
   @file.recover()
   original = @file.read()
   var current = Sheet.parse(original, @job.columns)
-  if not @has_followed_renaming { renaming.follow(current.header, @file, edit @journal) }
-  @has_followed_renaming = true
-  @note_use()
+  @note_column(current.header)
   if current.repeated_keys.first() is some(key) { @mention_repeated(key) }
   keys = @job.columns.key.map(key_column => @follow_keys(edit current, key_column))
   typed = matching.newly_typed(current.rows, @journal.memory)
@@ -297,9 +295,14 @@ fn Run.try_to_update_sheet(edit self) {
   @rows = current.rows
 }
 
-// A saved answer only names the column that it was calculated for, so it doesn't show this. And a
-// ledger doesn't hold its column's heading, which will be needed if that's renamed.
-fn Run.note_use(edit self) {
+// Follows a rename, and then saves that this command is used for this column.
+fn Run.note_column(edit self, header: [Text]) {
+  claim identical(@journal.memory.answers, old @journal.memory.answers)
+
+  if not @has_followed_renaming { renaming.follow(header, @file, edit @journal) }
+  @has_followed_renaming = true
+
+  // An answer only names the column that it was calculated for, and a ledger names none.
   if @journal.memory.was_used(@job.command) { return }
   if @journal.memory.answers.is_empty() and @job.columns.key is none { return }
   @journal.save([:used(Use { command: @job.command, column: @job.columns.target })])

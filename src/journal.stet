@@ -151,6 +151,8 @@ pub fn Journal.save(edit self, entries: [Entry]) {
       or any entry in entries { entry.is_answer(@memory.command, inputs, value) }
   }
 
+  claim entries.any(entry => entry is :answer(_)) or identical(@memory.answers, old @memory.answers)
+
   @log.add(encode_all(entries))
   @log.sync()
   for entry in entries { @memory.learn(entry) }

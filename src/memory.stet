@@ -73,6 +73,8 @@ pub fn Memory.learn(edit self, entry: Entry) {
 
   claim if entry is :answer(answer) and answer.command == @command { @answers.has(answer.inputs) }
 
+  claim entry is :answer(_) or identical(@answers, old @answers)
+
   match entry {
     :answer(answer) => {
       is_same_command = answer.command == @command
