@@ -2,7 +2,7 @@
 import bytes { Bytes }
 import crc
 import ./matching
-import ./memory { Memory, is_same_value }
+import ./memory { Memory, as_resaved, is_same_value }
 import ./sheet { Fill, Owner, Row, Sheet }
 
 // A key stays here while no row has it, since the client may bring its row back.
@@ -146,8 +146,10 @@ fn Ledger.make_new(edit self, key: Str, cells: [Text]) -> Bool {
 
   has_dropped = @drop_changed_cells(key, cells)
   history = @histories.swap_remove(key) else return has_dropped
-  for cell in history.clients_among(cells) {
-    @clients_cells.get_or_insert(key, []).push_unique(cell)
+  clients = history.clients_among(cells)
+  if not clients.is_empty() {
+    edit kept = @clients_cells.get_or_insert(key, [])
+    kept = Set.of(kept + clients).keys()
   }
 
   true
@@ -167,7 +169,8 @@ fn Ledger.drop_changed_cells(edit self, key: Str, cells: [Text]) -> Bool {
   if cells.is_empty() { return false }  // The client may bring the row back.
   edit kept = @clients_cells.get(key) else return false
   size = kept.size
-  kept.retain(cell => has_value(cells, cell))
+  values = Set.of(cells.map(cell => as_resaved(cell)))  // Every row may have this key.
+  kept.retain(cell => values.has(as_resaved(cell)))
   has_dropped = kept.size < size
   if kept.is_empty() { _ = @clients_cells.swap_remove(key) }
   has_dropped

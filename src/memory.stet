@@ -169,6 +169,6 @@ pub fn is_same_value(first: Str, second: Str) -> Bool {
 
 // A spreadsheet that opens 12.50 saves it as 12.5, which is still our answer and not the client's.
 // This is only for recognizing answers. Inputs are always compared exactly.
-fn as_resaved(cell: Str) -> Text {
+pub fn as_resaved(cell: Str) -> Text {
   if cell.to_float() is none { cell } else { cell.without_trailing_zeros() }
 }

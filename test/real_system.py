@@ -174,6 +174,11 @@ def as_many_keyed_rows():
     assert fill() == "0 filled, 0 outdated, 0 failed, 1 typed by hand"
     assert saved() == before
 
+    # They drag one key down the whole column, and type another price in every row.
+    sheet.write_text("id,in,out\n" + "".join(f"1,1,{row}\n" for row in rows))
+    for _ in range(2):
+        assert fill() == f"0 filled, 0 outdated, 0 failed, {len(rows)} typed by hand"
+
 
 # If the tests run under nohup, the program would inherit that, and rightly ignore a hangup.
 signal.signal(signal.SIGHUP, signal.SIG_DFL)
