@@ -1,7 +1,7 @@
 # Notes
 
 ## Open questions
-1. Should a skipped row that's outdated still be reported? The ticket for `--only` says that a skipped row isn't written, asked about or counted as typed, but not that it can't be outdated. So rules 6 and 10 stand: it's reported, counts as both outdated and skipped, and makes the exit code 1. The cost is that after a change of command, `--only Shipped=` reports the old price of every shipped order, in every run. Silence would leave a wrong price in the sheet with an exit code of 0.
+None.
 
 ## Rules that always hold
 1. An answer goes only into a row whose inputs are exactly those that produced it, by the same command.
@@ -20,7 +20,7 @@
 14. A crash in the first run after a rename loses nothing that's remembered.
 15. Neither a repeated key nor a fill without `--key` makes a client's cell ours.
 
-README.md says which cells are ours under Keys. It gives the limits of rules 3, 10 and 15 there, those of rule 4 under Files, and those of rule 6 under Limits.
+README.md says which cells are ours under Keys. It gives the limits of rules 3, 10 and 15 there, more of rules 3 and 10 under Renaming the column, those of rule 4 under Files, and those of rule 6 under Limits.
 
 ## Other rules
 - The sheet has to be valid CSV in UTF-8, with or without a byte-order mark. Anything else is refused, not guessed at or repaired.

@@ -1,5 +1,7 @@
 # Reviews
 
+Bugs 1 to 3 and points 1 and 14 below have since been fixed. The owner has settled the rest as they stand.
+
 ## 2027-01-08, at 07e5bfb
 
 Two bugs were found, both about what's remembered of a column. Neither is in `--only`.
