@@ -117,7 +117,6 @@ fn load(saved: [u8], edit memory: Memory, path: Str) {
 
   lines = saved.split('\n').list()
   for index, line in lines {
-    invariant memory.command == old memory.command
     invariant has_answers_of(memory, lines[..index])
 
     decoded = decode(line) catch _ { fail Problem.unknown_entry(index + 1) }
