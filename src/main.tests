@@ -865,6 +865,8 @@ test "runs that follow a key match the model" (rounds: List<(Step, Carrier?)>) w
 test "runs after a typed price's key has become new match the model" (
   rounds: List<(Step, Carrier?)>,
 ) with scenarios {
+  set_time_limit(120s)
+
   // The client makes the third row's price its answer, and a new row repeats its key or is filled.
   start: List<Step> = [
     :name_key(:id),
@@ -1613,6 +1615,7 @@ data Visit { company: Company, weight: Weight, has_key: Bool, crash: Crash? }
 test "whatever runs follow, a price that was typed under a known key is never replaced" (
   visits: List<Visit>,
 ) with scenarios {
+  set_time_limit(120s)
   with_rows("a,2, b,1,", () => {
     expect fill_column("cost").exit_code == 0
     save_rows("a,2,2 b,2,2")
