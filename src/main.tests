@@ -10,12 +10,11 @@ import system
 import tasks
 import unix
 import server/scenarios {
-  CommandResult, main_host, power_loss, read_file, remove_file, run_command, start_command, wait,
-  write_file,
+  CommandResult, HostProcess, main_host, power_loss, read_file, remove_file, run_command,
+  start_command, wait, write_file,
 }
 import ./model { Carrier, Choice, Edit, Ending, KeyColumn, Model, Zip }
 
-const usual_arguments = "s.csv -c cost -i zip -i kg -- quote"
 const command_time = 20s
 
 port Witness {
@@ -89,8 +88,42 @@ fn with_rows(rows: Str, scene: fn()) {
 
 fn save_rows(rows: Str) { write_file("s.csv", csv_of(rows)) }
 fn expect_rows(rows: Str) { expect read_file("s.csv") == csv_of(rows) }
-fn fill() -> CommandResult { run_command(usual_arguments) }
 fn lines(each_line: [Str]) -> Text { "{each_line.join("\n")}\n" }
+
+// A command line. A test names just the parts in which it differs from the usual one.
+data Call {
+  sheet: Text = "s.csv",
+  column: Text = "cost",
+  inputs: List<Text> = ["zip", "kg"],
+  key: Text? = none,
+  only: List<Text> = [],
+  timeout: Duration? = none,
+  command: Text = "quote",
+}
+
+const usual = Call {}
+
+// The zip is the key, so a new weight makes a row's answer stale.
+const keyed = Call { key: "zip" }
+
+// The weight is the only input, so a price is easy to type, and rows can share one.
+const by_weight = Call { inputs: ["kg"] }
+const keyed_by_weight = Call { ..by_weight, key: "zip" }
+
+// The zip is the only input, which leaves the weight free to choose or name the rows.
+const by_zip = Call { inputs: ["zip"] }
+
+fn Call.run(self) -> CommandResult { run_command(@arguments()) }
+fn Call.start(self) -> HostProcess { start_command(@arguments()) }
+
+fn Call.arguments(self) -> Text {
+  var options = ""
+  if @key is some(key) { options += "--key {key} " }
+  if @timeout is some(timeout) { options += "--timeout {timeout} " }
+  for condition in @only { options += "--only {condition} " }
+  inputs = @inputs.map(input => "-i {input}").join(" ")
+  "{options}{@sheet} -c {@column} {inputs} -- {@command}"
+}
 
 // The arguments of each start of the slow command so far.
 fn asked() -> List<Text> { Witness.questions }
@@ -103,18 +136,19 @@ test "empty cells are filled, and the same inputs are only asked about once" wit
       `row 6: filled: "c/"`,
       "3 filled, 0 outdated, 0 failed, 1 typed by hand",
     ])
-    expect fill() == CommandResult { stdout: report }
+    expect usual.run() == CommandResult { stdout: report }
     expect_rows("a,1,a/1 b,2,free a,1,a/1 ,, c,,c/")
-    expect fill() == CommandResult { stdout: "0 filled, 0 outdated, 0 failed, 1 typed by hand\n" }
+    expect usual.run()
+      == CommandResult { stdout: "0 filled, 0 outdated, 0 failed, 1 typed by hand\n" }
     expect asked() == ["a/1", "c/"]
   })
 }
 
 test "saved answers find their rows in a rearranged copy of the empty sheet" with scenarios {
   with_rows("a,1, b,2, c,3,", () => {
-    expect fill().exit_code == 0
+    expect usual.run().exit_code == 0
     write_file("s.csv", "cost,note,kg,zip\n,x,3,c\n,y,9,b\n,z,1,a\n")
-    expect fill().exit_code == 0
+    expect usual.run().exit_code == 0
     expect read_file("s.csv") == "cost,note,kg,zip\nc/3,x,3,c\nb/9,y,9,b\na/1,z,1,a\n"
     expect asked() == ["a/1", "b/2", "c/3", "b/9"]
   })
@@ -122,26 +156,27 @@ test "saved answers find their rows in a rearranged copy of the empty sheet" wit
 
 test "an edited row is reported as outdated until its cell is emptied" with scenarios {
   with_rows("a,1,", () => {
-    expect fill().exit_code == 0
+    expect usual.run().exit_code == 0
     save_rows("a,5,a/1")
     report = lines([
       `row 2: outdated: "a/1" is an answer for other inputs or another command`,
       "0 filled, 1 outdated, 0 failed",
     ])
-    expect fill() == CommandResult { exit_code: 1, stdout: report }
+    expect usual.run() == CommandResult { exit_code: 1, stdout: report }
     expect_rows("a,5,a/1")
 
     save_rows("a,5,")
-    expect fill().exit_code == 0
+    expect usual.run().exit_code == 0
     expect_rows("a,5,a/5")
   })
 }
 
 test "a typed value isn't called outdated when another row gets it as an answer" with scenarios {
   with_rows("a,1, b,2,a/1", () => {
-    expect fill().stdout.ends_with("1 filled, 0 outdated, 0 failed, 1 typed by hand\n")
+    expect usual.run().stdout.ends_with("1 filled, 0 outdated, 0 failed, 1 typed by hand\n")
     journal = read_file("s.csv.fill/answers")
-    expect fill() == CommandResult { stdout: "0 filled, 0 outdated, 0 failed, 1 typed by hand\n" }
+    expect usual.run()
+      == CommandResult { stdout: "0 filled, 0 outdated, 0 failed, 1 typed by hand\n" }
     expect read_file("s.csv.fill/answers") == journal
   })
 }
@@ -149,26 +184,26 @@ test "a typed value isn't called outdated when another row gets it as an answer"
 test "a value that was typed for some inputs counts as typed in any row that has them"
     with scenarios {
   with_rows("a,1, b,2,a/1", () => {
-    expect fill().exit_code == 0
+    expect usual.run().exit_code == 0
     save_rows("b,2,a/1 b,2,a/1 b,3,a/1")
     report = lines([
       `row 4: outdated: "a/1" is an answer for other inputs or another command`,
       "0 filled, 1 outdated, 0 failed, 2 typed by hand",
     ])
-    expect fill() == CommandResult { exit_code: 1, stdout: report }
+    expect usual.run() == CommandResult { exit_code: 1, stdout: report }
   })
 }
 
 test "an answer isn't taken for a typed cell that has since been emptied" with scenarios {
   with_rows("a,1,a/1", () => {
-    expect fill().exit_code == 0
+    expect usual.run().exit_code == 0
     save_rows("a,1,")
-    expect fill().exit_code == 0
+    expect usual.run().exit_code == 0
     report = lines([
       `row 2: outdated: "a/1" is an answer for other inputs or another command`,
       "0 filled, 1 outdated, 0 failed",
     ])
-    expect run_command("{usual_arguments} --air") == CommandResult { exit_code: 1, stdout: report }
+    expect Call { command: "quote --air" }.run() == CommandResult { exit_code: 1, stdout: report }
   })
 }
 
@@ -176,7 +211,7 @@ test "each command has its own answers" with scenarios {
   with_rows("a,1,", () => {
     for (extra, answer) in [("", "a/1"), ("-c --", "-c/--/a/1"), ("", "a/1")] {
       save_rows("a,1,")
-      expect run_command("{usual_arguments} {extra}").exit_code == 0
+      expect Call { command: "quote {extra}" }.run().exit_code == 0
       expect_rows("a,1,{answer}")
     }
 
@@ -194,8 +229,8 @@ test "a failed row is reported, doesn't stop the others, and is tried once in ea
       "row 5: failed: it has more cells than the header",
       "1 filled, 0 outdated, 3 failed",
     ])
-    expect fill() == CommandResult { exit_code: 1, stdout: report }
-    expect fill().exit_code == 1
+    expect usual.run() == CommandResult { exit_code: 1, stdout: report }
+    expect usual.run().exit_code == 1
     expect_rows("bad,1, a,1,a/1 bad,1, a,1,,")
     expect asked() == ["bad/1", "a/1", "bad/1"]
   })
@@ -205,7 +240,7 @@ test "a stray comma that pushes a weight into the column doesn't pass for typing
   with_rows("a,b,2,", () => {
     report =
       lines(["row 2: failed: it has more cells than the header", "0 filled, 0 outdated, 1 failed"])
-    expect fill() == CommandResult { exit_code: 1, stdout: report }
+    expect usual.run() == CommandResult { exit_code: 1, stdout: report }
     expect_rows("a,b,2,")
   })
 }
@@ -217,14 +252,16 @@ test "--timeout limits each row, and a row that runs out of time is tried again"
       `row 3: failed: "quote": it timed out`,
       "0 filled, 0 outdated, 2 failed",
     ])
-    expect run_command("--timeout 19s {usual_arguments}")
-      == CommandResult { exit_code: 1, stdout: report }
+    expect Call { timeout: 19s }.run() == CommandResult { exit_code: 1, stdout: report }
     expect_rows("a,1, b,2,")
 
-    expect run_command("--timeout 21s {usual_arguments}").exit_code == 0
+    expect Call { timeout: 21s }.run().exit_code == 0
     expect_rows("a,1,a/1 b,2,b/2")
   })
 }
+
+// Each test that uses this says what its command does.
+const scripted = Call { ..by_weight, command: "sh" }
 
 const too_long = "failed: the command printed more than 32,000 bytes"
 
@@ -233,7 +270,7 @@ test "a command that keeps printing is stopped at once, and the next run tries i
   with_rows("a,2, a,3, a,2,", () => {
     Exec.register("sh", Script { steps: [:stdout("9\n")] })
     Exec.register_once("sh", Script { steps: [:stdout("retrying\n".repeat(4_500)), :sleep(1m)] })
-    process = start_command("s.csv -c cost -i kg -- sh")
+    process = scripted.start()
     expect process.wait_for_exit(1s) == 1
     expect process.stdout() == lines([
       `row 3: filled: "9"`,
@@ -245,7 +282,7 @@ test "a command that keeps printing is stopped at once, and the next run tries i
     expect read_file("s.csv.fill/answers")?.contains("retrying") == false
 
     report = lines([`row 2: filled: "9"`, `row 4: filled: "9"`, "2 filled, 0 outdated, 0 failed"])
-    expect run_command("s.csv -c cost -i kg -- sh") == CommandResult { stdout: report }
+    expect scripted.run() == CommandResult { stdout: report }
   })
 }
 
@@ -261,8 +298,7 @@ test "line endings count toward the 32,000 bytes, and standard error doesn't" wi
     }
 
     report = lines([`row 3: filled: "5"`, "row 2: {too_long}", "1 filled, 0 outdated, 1 failed"])
-    expect run_command("s.csv -c cost -i kg -- sh")
-      == CommandResult { exit_code: 1, stdout: report }
+    expect scripted.run() == CommandResult { exit_code: 1, stdout: report }
   })
 }
 
@@ -279,8 +315,7 @@ test "a command that prints too much is reported for that, and not for its exit 
       "row 3: {too_long}",
       "0 filled, 0 outdated, 2 failed",
     ])
-    expect run_command("s.csv -c cost -i kg -- sh")
-      == CommandResult { exit_code: 1, stdout: report }
+    expect scripted.run() == CommandResult { exit_code: 1, stdout: report }
   })
 }
 
@@ -291,7 +326,7 @@ test "a longer answer that was saved before there was a limit is still used" wit
       + value
       + `"}`
     write_file("s.csv.fill/answers", "{Int(crc.crc32(0, entry)).hex(8)} {entry}\n")
-    expect fill().exit_code == 0
+    expect usual.run().exit_code == 0
     expect_rows("a,1,{value}")
     expect asked().is_empty()
   })
@@ -307,7 +342,7 @@ test "what a command prints can't forge a line of the report or control the term
       "row 3: failed: the command exited with 1: no\u{fffd}\u{fffd}[2K\u{fffd}\u{fffd}!",
       "1 filled, 0 outdated, 1 failed",
     ])
-    expect run_command("s.csv -c cost -i zip -- rude").stdout == report
+    expect Call { ..by_zip, command: "rude" }.run().stdout == report
   })
 }
 
@@ -335,7 +370,7 @@ fn fill_by_printing(printed: [u8], sizes: [PieceSize]) -> CommandResult {
   }
 
   write_file("pieces/rest", rest)
-  run_command("s.csv -c cost -i zip -- recite")
+  Call { ..by_zip, command: "recite" }.run()
 }
 
 test "a cell gets all that was printed but the final line endings, in whatever pieces it came" (
@@ -359,11 +394,12 @@ test "a cell gets all that was printed but the final line endings, in whatever p
 test "a damaged answer is reported and asked for again, but a torn end isn't reported"
     with scenarios {
   with_rows("a,1, b,2,", () => {
-    expect fill().exit_code == 0
+    expect usual.run().exit_code == 0
     saved = read_file("s.csv.fill/answers") else panic("the run saved its answers")
     write_file("s.csv.fill/answers", "{saved.replace("b/2", "b/3")}torn")
     save_rows("a,1, b,2,")
-    expect fill().stderr == "sheetfill: line 2 of s.csv.fill/answers is damaged, and is ignored\n"
+    expect usual.run().stderr
+      == "sheetfill: line 2 of s.csv.fill/answers is damaged, and is ignored\n"
     expect_rows("a,1,a/1 b,2,b/2")
     expect asked() == ["a/1", "b/2", "b/2"]
   })
@@ -405,7 +441,7 @@ fn mention_of_repeated(key: Str) -> Text {
 
 test "the first repeated key is named once, and its rows are filled as usual" with scenarios {
   with_rows("a,1, b,2, b,3, a,4,", () => {
-    ran = run_command("--key zip {usual_arguments}")
+    ran = keyed.run()
     expect ran.exit_code == 0
     expect ran.stderr == mention_of_repeated("a")
     expect_rows("a,1,a/1 b,2,b/2 b,3,b/3 a,4,a/4")
@@ -414,7 +450,7 @@ test "the first repeated key is named once, and its rows are filled as usual" wi
 
 test "the client sorts, deletes, edits and types while the command runs" with scenarios {
   with_rows("a,1, b,2, c,3, d,4,", () => {
-    process = start_command(usual_arguments)
+    process = usual.start()
     wait(25s)
     save_rows("d,4, b,2,mine a,7, a,1,")
     expect process.wait_for_exit(1h) == 0
@@ -425,7 +461,7 @@ test "the client sorts, deletes, edits and types while the command runs" with sc
 
 test "a sheet that's broken for a while doesn't stop the work" with scenarios {
   with_rows("a,1, b,2, c,3,", () => {
-    process = start_command(usual_arguments)
+    process = usual.start()
     wait(25s)
     save_rows("\"")
     wait(25s)
@@ -438,7 +474,7 @@ test "a sheet that's broken for a while doesn't stop the work" with scenarios {
 
 test "a conflict stops a run that still has work to do" with scenarios {
   with_rows("a,1, b,2, c,3,", () => {
-    process = start_command(usual_arguments)
+    process = usual.start()
     wait(25s)
 
     // This stands for a save that was swapped out, while the sheet holds a later one.
@@ -464,12 +500,12 @@ test "a version that was set aside is mentioned, and needs attention, until it's
       write_file(name, "their other version")
     }
 
-    ran = fill()
+    ran = usual.run()
     expect ran.exit_code == 1
     expect ran.stdout == lines([`row 2: filled: "a/1"`, "1 filled, 0 outdated, 0 failed"])
     expect ran.stderr == mention_of("s.csv.conflict-2.csv")
     remove_file("s.csv.conflict-2.csv")
-    expect fill() == CommandResult { stdout: "0 filled, 0 outdated, 0 failed\n" }
+    expect usual.run() == CommandResult { stdout: "0 filled, 0 outdated, 0 failed\n" }
   })
 }
 
@@ -494,11 +530,11 @@ test "a version that was set aside is mentioned by whatever name the sheet is gi
 
     names: List<Str> = Link.all.map(link => link.path) + ["client/s.csv"]
     write_file("client/s.csv.fill/spare-0-1", "their other version")
-    expect run_command("{each(names)} -c cost -i zip -- quote").exit_code == 2
+    expect Call { ..by_zip, sheet: each(names) }.run().exit_code == 2
     expect read_file("client/s.csv.conflict-1.csv") == "their other version"
 
     for name in names {
-      ran = run_command("{name} -c cost -i zip -- quote")
+      ran = Call { ..by_zip, sheet: name }.run()
       expect ran.exit_code == 1 and ran.stderr.contains("set aside as s.csv.conflict-1.csv")
     }
 
@@ -506,7 +542,7 @@ test "a version that was set aside is mentioned by whatever name the sheet is gi
 
     // Beside a link, it's a version of some other sheet.
     main_host().run_function(() => io.rename("client/s.csv.conflict-1.csv", "s.csv.conflict-1.csv"))
-    expect run_command("link.csv -c cost -i zip -- quote")
+    expect Call { ..by_zip, sheet: "link.csv" }.run()
       == CommandResult { stdout: "0 filled, 0 outdated, 0 failed\n" }
   })
 }
@@ -516,7 +552,7 @@ test "a version that was set aside is mentioned in a folder that can't be listed
     write_file("drop/s.csv", csv_of("a,1,"))
     write_file("drop/s.csv.conflict-1.csv", "their other version")
     main_host().run_function(() => file_details.chmod("drop", 0o300))
-    ran = run_command("drop/s.csv -c cost -i zip -- quote")
+    ran = Call { ..by_zip, sheet: "drop/s.csv" }.run()
     expect ran.exit_code == 1 and ran.stderr.contains("set aside as s.csv.conflict-1.csv")
     expect read_file("drop/s.csv") == csv_of("a,1,a")
   })
@@ -524,7 +560,7 @@ test "a version that was set aside is mentioned in a folder that can't be listed
 
 test "a sheet that's missing for a moment is waited for" with scenarios {
   with_rows("a,1,", () => {
-    process = start_command(usual_arguments)
+    process = usual.start()
     wait(15s)
     remove_file("s.csv")
     wait(10s)
@@ -536,14 +572,14 @@ test "a sheet that's missing for a moment is waited for" with scenarios {
 
 test "a sheet that's removed isn't brought back, and its answers are kept" with scenarios {
   with_rows("a,1,", () => {
-    process = start_command(usual_arguments)
+    process = usual.start()
     wait(15s)
     remove_file("s.csv")
     expect process.wait_for_exit(1h) == 2
     expect read_file("s.csv") is none
 
     save_rows("a,1,")
-    expect fill().exit_code == 0
+    expect usual.run().exit_code == 0
     expect_rows("a,1,a/1")
     expect asked() == ["a/1"]
   })
@@ -556,7 +592,7 @@ test "a run doesn't succeed by filling a file that its link has stopped leading 
       file_details.make_symlink("old.csv", "s.csv")
     })
 
-    process = start_command(usual_arguments)
+    process = usual.start()
     wait(5s)
 
     // This is how `sed -i` saves.
@@ -575,12 +611,13 @@ test "a save just before any of a run's file operations is kept" with scenarios 
   with_rows("a,1, b,2,", () => {
     edited = "b,2,mine a,7, a,1,"
     operation = each(1..=most_file_operations)
-    (ran, save) = sim.pause_at_file_operation(operation, 1m, fill, _ => save_rows(edited))
+    (ran, save) =
+      sim.pause_at_file_operation(operation, 1m, () => usual.run(), _ => save_rows(edited))
     expect ran.exit_code == 0
     if save is none { return expect_rows("a,1,a/1 b,2,b/2") }
 
     expect operation < most_file_operations  // So no operation was left out.
-    expect fill().exit_code == 0
+    expect usual.run().exit_code == 0
     expect_rows("b,2,mine a,7,a/7 a,1,a/1")
     expect Set.of(asked()).size == asked().size
   })
@@ -598,7 +635,7 @@ test "the rows that are reported as filled are those that were, whichever disk c
       disk.supports_swaps = can_swap
     })
 
-    ran = fill()
+    ran = usual.run()
     has_failed = main_host().edit_disk(disk => replace(edit disk.failing_calls, []).is_empty())
     expect not has_failed or calls < most_disk_calls  // So no call was left out.
 
@@ -616,7 +653,7 @@ test "the rows that are reported as filled are those that were, whichever disk c
 test "a conflict fails its run and isn't lost, whichever two disk calls in a row fail"
     with scenarios {
   with_rows("a,1, b,2, c,3,", () => {
-    process = start_command(usual_arguments)
+    process = usual.start()
     wait(25s)
     write_file("s.csv.fill/spare-0-1", "their other version")
     calls = each(0..=most_disk_calls)
@@ -625,7 +662,7 @@ test "a conflict fails its run and isn't lost, whichever two disk calls in a row
     has_failed = main_host().edit_disk(disk => replace(edit disk.failing_calls, []).size < 2)
     expect not has_failed or calls < most_disk_calls  // So no call was left out.
 
-    ran = fill()
+    ran = usual.run()
     expect ran.exit_code != 0 and ran.stderr.contains("s.csv.conflict-1.csv")
     expect read_file("s.csv.conflict-1.csv") == "their other version"
   })
@@ -633,7 +670,7 @@ test "a conflict fails its run and isn't lost, whichever two disk calls in a row
 
 test "of two runs at once, one does the work and the other is refused" with scenarios {
   with_rows("a,1, b,2,", () => {
-    runs = simulate(only: [], () => tasks.map_index(2, _ => fill()))
+    runs = simulate(only: [], () => tasks.map_index(2, _ => usual.run()))
     expect runs.map(ran => (ran.exit_code, ran.stderr)).sorted()
       == [(0, ""), (2, "sheetfill: another run is filling this sheet\n")]
     expect_rows("a,1,a/1 b,2,b/2")
@@ -650,7 +687,7 @@ table Stop | signal: unix.SignalKind | exit_code: Int {
 test "a signal to stop writes in the answers so far, and the next run carries on" with scenarios {
   with_rows("a,1, b,2, c,3,", () => {
     stop = each(Stop.all)
-    process = start_command(usual_arguments)
+    process = usual.start()
     wait(25s)
     process.signal(stop.signal)
     expect process.wait_for_exit(5s) == stop.exit_code
@@ -658,7 +695,7 @@ test "a signal to stop writes in the answers so far, and the next run carries on
       == lines([`row 2: filled: "a/1"`, "1 filled, 0 outdated, 0 failed, 2 waiting"])
     expect_rows("a,1,a/1 b,2, c,3,")
 
-    expect fill().exit_code == 0
+    expect usual.run().exit_code == 0
     expect asked() == ["a/1", "b/2", "b/2", "c/3"]
   })
 }
@@ -667,7 +704,8 @@ test "a signal at any file operation leaves each saved answer in the sheet and t
     with scenarios {
   with_rows("a,1, b,2,", () => {
     operation = each(1..=most_file_operations)
-    (ran, _) = sim.pause_at_file_operation(operation, 1m, fill, _ => scenarios.send_sigterm())
+    (ran, _) =
+      sim.pause_at_file_operation(operation, 1m, () => usual.run(), _ => scenarios.send_sigterm())
 
     // A run that's stopped before it has loaded its answers has nothing to report.
     if ran.stdout == "" {
@@ -690,7 +728,7 @@ test "a signal at any file operation leaves each saved answer in the sheet and t
 
 test "Ctrl-C ends the wait for a missing sheet" with scenarios {
   with_rows("a,1,", () => {
-    process = start_command(usual_arguments)
+    process = usual.start()
     wait(15s)
     remove_file("s.csv")
     wait(6s)
@@ -702,13 +740,13 @@ test "Ctrl-C ends the wait for a missing sheet" with scenarios {
 
 test "an answer that hadn't reached the sheet outlasts a power cut and a sort" with scenarios {
   with_rows("a,1, b,2,", () => {
-    _ = start_command(usual_arguments)
+    _ = usual.start()
     wait(25s)
     power_loss()
     expect_rows("a,1, b,2,")
 
     save_rows("b,2, a,1,")
-    expect fill().exit_code == 0
+    expect usual.run().exit_code == 0
     expect_rows("b,2,b/2 a,1,a/1")
     expect asked() == ["a/1", "b/2", "b/2"]
   })
@@ -716,7 +754,7 @@ test "an answer that hadn't reached the sheet outlasts a power cut and a sort" w
 
 test "whatever fails, the sheet is whole, and the next run repeats no saved answer" with scenarios {
   with_rows("a,1, b,2,mine c,3,", () => {
-    ran = simulate(fill)
+    ran = simulate(() => usual.run())
     finished = "a,1,a/1 b,2,mine c,3,c/3"
     if ran.exit_code == 0 { expect_rows(finished) }
     states = ["a,1, b,2,mine c,3,", "a,1,a/1 b,2,mine c,3,", "a,1, b,2,mine c,3,c/3", finished]
@@ -724,7 +762,7 @@ test "whatever fails, the sheet is whole, and the next run repeats no saved answ
 
     journal = read_file("s.csv.fill/answers") else ""
     asked_before = asked().size
-    expect fill().exit_code == 0
+    expect usual.run().exit_code == 0
     expect_rows(finished)
     for question in asked()[asked_before..] { expect not journal.contains("\"{question}\"}") }
     expect read_file("s.csv.conflict-1.csv") is none
@@ -736,14 +774,14 @@ test "after a crash at any file operation, the client can edit the sheet as they
   with_rows("a,1, b,2,", () => {
     operation = each(1..=most_file_operations)
     crash = each(Crash.all)
-    (_, crashed) = sim.pause_at_file_operation(operation, 1m, fill, _ => cause(crash))
+    (_, crashed) = sim.pause_at_file_operation(operation, 1m, () => usual.run(), _ => cause(crash))
     expect crashed is none or operation < most_file_operations  // So no operation was left out.
 
     was_filled = read_file("s.csv") == csv_of("a,1,a/1 b,2,b/2")
     if not was_filled { expect_rows("a,1, b,2,") }
     asked_before = asked().size
     save_rows("b,2,mine a,7, a,1,")
-    expect fill().exit_code == 0
+    expect usual.run().exit_code == 0
     expect_rows("b,2,mine a,7,a/7 a,1,a/1")
 
     // If it had gone on to b, the answer for a was saved.
@@ -756,10 +794,10 @@ test "after a crash at any file operation, the next run tells of a conflict" wit
     write_file("s.csv.fill/spare-0-1", "their other version")
     operation = each(1..=most_file_operations)
     crash = each(Crash.all)
-    (_, crashed) = sim.pause_at_file_operation(operation, 1m, fill, _ => cause(crash))
+    (_, crashed) = sim.pause_at_file_operation(operation, 1m, () => usual.run(), _ => cause(crash))
     expect crashed is none or operation < most_file_operations  // So no operation was left out.
 
-    expect fill().stderr.contains("s.csv.conflict-1.csv")
+    expect usual.run().stderr.contains("s.csv.conflict-1.csv")
     expect read_file("s.csv.conflict-1.csv") == "their other version"
   })
 }
@@ -804,7 +842,7 @@ fn compare_with_model(steps: [Step]) {
         :name_key(column) => expected.key_column = column
         :choose(choice) => expected.choice = choice
         :run(carrier) => {
-          ran = run_command(arguments_for(carrier, expected))
+          ran = call_for(carrier, expected).run()
           former_heading = expected.former_heading()
           _ = expected.ask(carrier)
           expect Ending(ran.exit_code, ran.stdout) == expected.finish(carrier)
@@ -818,7 +856,7 @@ fn compare_with_model(steps: [Step]) {
           expect ran.stderr == messages
         }
         :run_and_crash(carrier, crash, after) => {
-          process = start_command(arguments_for(carrier, expected))
+          process = call_for(carrier, expected).start()
           wait(command_time * after + command_time / 2)
           cause(crash)
           if expected.ask(carrier, limit: after) {
@@ -836,9 +874,13 @@ fn compare_with_model(steps: [Step]) {
   })
 }
 
-fn arguments_for(carrier: Carrier, state: Model) -> Text {
-  key = if state.key_column is :unnamed { "" } else { "--key {state.key_column.name}" }
-  "s.csv -c {state.heading.name} -i zip -i kg {key} {state.choice.options} -- price {carrier.name}"
+fn call_for(carrier: Carrier, state: Model) -> Call {
+  Call {
+    column: state.heading.name,
+    key: if state.key_column is :unnamed { none } else { state.key_column.name },
+    only: state.choice.conditions.words().map(condition => copy condition),
+    command: "price {carrier.name}",
+  }
 }
 
 test "the sheet, the report and the command's runs match a model" (steps: List<Step>)
@@ -962,11 +1004,7 @@ test "however a typed cell goes, an old answer that takes its place is outdated"
   ])
 }
 
-// In these tests the zip is the key, so a new weight makes a row's answer stale.
-const keyed_arguments = "--key zip {usual_arguments}"
 const most_keyed_file_operations = 250
-
-fn fill_by_key() -> CommandResult { run_command(keyed_arguments) }
 
 fn outdated(row_number: Int, cell: Str) -> Text {
   "row {row_number}: outdated: \"{cell}\" is an answer for other inputs or another command"
@@ -984,9 +1022,9 @@ fn saved_files() -> List<(Text, List<u8>)> {
 test "after Ctrl-C a stale answer is outdated and waiting, and the next run refreshes it"
     with scenarios {
   with_rows("a,1,", () => {
-    expect fill_by_key().exit_code == 0
+    expect keyed.run().exit_code == 0
     save_rows("a,2,a/1")
-    process = start_command(keyed_arguments)
+    process = keyed.start()
     wait(5s)
     process.signal(:int)
     expect process.wait_for_exit(5s) == 130
@@ -996,39 +1034,43 @@ test "after Ctrl-C a stale answer is outdated and waiting, and the next run refr
 
     report =
       lines([`row 2: refreshed: "a/1" is now "a/2"`, "0 filled, 1 refreshed, 0 outdated, 0 failed"])
-    expect fill_by_key() == CommandResult { stdout: report }
+    expect keyed.run() == CommandResult { stdout: report }
   })
 }
 
 test "a run that finds nothing changed leaves the saved files as they are" with scenarios {
   with_rows("a,1, b,2,mine bad,3, c,4, c,5, ,6,", () => {
-    expect fill_by_key().exit_code == 1
+    expect keyed.run().exit_code == 1
     save_rows("a,7,a/1 b,2,mine bad,3, c,4,c/4 c,5,c/4 ,6,/6 d,1,a/1")
-    expect fill_by_key().stdout.ends_with("1 refreshed, 2 outdated, 1 failed, 1 typed by hand\n")
+    expect keyed.run().stdout.ends_with("1 refreshed, 2 outdated, 1 failed, 1 typed by hand\n")
     before = saved_files()
     expect before.size == 2
-    expect fill_by_key().stdout.ends_with("0 filled, 2 outdated, 1 failed, 1 typed by hand\n")
+    expect keyed.run().stdout.ends_with("0 filled, 2 outdated, 1 failed, 1 typed by hand\n")
     expect saved_files() == before
   })
 }
 
-table Interlude        | arguments: Str                               | keeps_keys: Bool {
-  fills_nothing        | "s.csv -c cost -i zip -- quote bad"          | true
-  fills_a_cell         | "s.csv -c cost -i zip -- quote"              | false
-  other_key            | "s.csv -c cost -i zip --key kg -- quote bad" | false
-  missing_key          | "s.csv -c cost -i zip --key id -- quote"     | true
-  other_column         | "s.csv -c days -i zip -- quote"              | true
-  other_column_and_key | "s.csv -c days -i zip --key kg -- quote"     | true
+table Interlude        | column: Str | key: Str? | command: Str | keeps_keys: Bool {
+  fills_nothing        | "cost"      | none      | "quote bad"  | true
+  fills_a_cell         | "cost"      | none      | "quote"      | false
+  other_key            | "cost"      | "kg"      | "quote bad"  | false
+  missing_key          | "cost"      | "id"      | "quote"      | true
+  other_column         | "days"      | none      | "quote"      | true
+  other_column_and_key | "days"      | "kg"      | "quote"      | true
+}
+
+fn Interlude.call(self) -> Call {
+  Call { ..by_zip, column: @column, key: @key, command: @command }
 }
 
 test "keys are only new again after a fill without a key, or another key, for the same column"
     with scenarios {
   with_rows("a,1,", () => {
     interlude = each(Interlude.all)
-    expect fill_by_key().exit_code == 0
+    expect keyed.run().exit_code == 0
     write_file("s.csv", "zip,kg,cost,days\na,2,a/1,\nb,3,,\n")
-    _ = run_command(interlude.arguments)
-    report = fill_by_key().stdout
+    _ = interlude.call().run()
+    report = keyed.run().stdout
     expect report.contains(`row 2: refreshed: "a/1" is now "a/2"`) == interlude.keeps_keys
     expect report.contains(outdated(2, "a/1")) == not interlude.keeps_keys
   })
@@ -1036,7 +1078,7 @@ test "keys are only new again after a fill without a key, or another key, for th
 
 test "damaged keys are reported once, and are all new again" with scenarios {
   with_rows("a,1,", () => {
-    expect fill_by_key().exit_code == 0
+    expect keyed.run().exit_code == 0
     for (name, held) in saved_files() {
       if name.contains("/keys-") { write_file(name, held[..held.size - 1]) }
     }
@@ -1044,25 +1086,25 @@ test "damaged keys are reported once, and are all new again" with scenarios {
     save_rows("a,2,a/1")
     stdout = lines([outdated(2, "a/1"), "0 filled, 1 outdated, 0 failed"])
     stderr = "sheetfill: the saved keys are damaged, so every key is new again\n"
-    expect fill_by_key() == CommandResult { exit_code: 1, stdout, stderr }
-    expect fill_by_key() == CommandResult { exit_code: 1, stdout }
+    expect keyed.run() == CommandResult { exit_code: 1, stdout, stderr }
+    expect keyed.run() == CommandResult { exit_code: 1, stdout }
   })
 }
 
 test "an answer that couldn't be written isn't ours when the client types it" with scenarios {
   with_rows("a,1,", () => {
     main_host().run_function(() => file_details.chmod("s.csv", 0o444))
-    expect fill_by_key().exit_code == 2
+    expect keyed.run().exit_code == 2
     main_host().run_function(() => file_details.chmod("s.csv", 0o644))
     save_rows("a,1,a/1")
-    expect fill_by_key().stdout == "0 filled, 0 outdated, 0 failed, 1 typed by hand\n"
+    expect keyed.run().stdout == "0 filled, 0 outdated, 0 failed, 1 typed by hand\n"
   })
 }
 
 // Leaves a stale answer of ours in the first row, and nothing in the second.
 fn prepare_refresh() {
   save_rows("a,1,")
-  expect fill_by_key().exit_code == 0
+  expect keyed.run().exit_code == 0
   save_rows("a,2,a/1 b,2,")
 }
 
@@ -1070,7 +1112,7 @@ fn prepare_refresh() {
 fn expect_refresh_except(typed: [Str]) {
   text = read_file("s.csv") else panic("the sheet is never removed")
   write_file("s.csv", text.replace(",2,", ",3,"))
-  ran = fill_by_key()
+  ran = keyed.run()
   expect ran.exit_code == 0 and ran.stderr == ""
   expect ran.stdout.ends_with(
     if typed.is_empty() { "0 failed\n" } else { ", {typed.size} typed by hand\n" }
@@ -1086,13 +1128,18 @@ test "what the client types just before any file operation of a refresh is never
   with_rows("", () => {
     prepare_refresh()
     operation = each(1..=most_keyed_file_operations)
-    (ran, typed) = sim.pause_at_file_operation(operation, 1m, fill_by_key, _ => {
-      // The hardest value to tell from ours is the one that's about to be written.
-      is_written = read_file("s.csv") == csv_of("a,2,a/2 b,2,b/2")
-      cells = if is_written { ["a!", "b!"] } else { ["a/2", "b/2"] }
-      save_rows("a,2,{cells[0]} b,2,{cells[1]}")
-      cells
-    })
+    (ran, typed) = sim.pause_at_file_operation(
+      operation,
+      1m,
+      () => keyed.run(),
+      _ => {
+        // The hardest value to tell from ours is the one that's about to be written.
+        is_written = read_file("s.csv") == csv_of("a,2,a/2 b,2,b/2")
+        cells = if is_written { ["a!", "b!"] } else { ["a/2", "b/2"] }
+        save_rows("a,2,{cells[0]} b,2,{cells[1]}")
+        cells
+      },
+    )
 
     expect ran.exit_code == 0
     cells = typed else return expect_refresh_except([])
@@ -1107,7 +1154,7 @@ test "after a crash at any file operation, our answers are still ours, and nothi
     prepare_refresh()
     operation = each(1..=most_keyed_file_operations)
     crash = each(Crash.all)
-    (_, crashed) = sim.pause_at_file_operation(operation, 1m, fill_by_key, _ => cause(crash))
+    (_, crashed) = sim.pause_at_file_operation(operation, 1m, () => keyed.run(), _ => cause(crash))
     expect crashed is none or operation < most_keyed_file_operations  // So none was left out.
 
     if read_file("s.csv") == csv_of("a,2,a/2 b,2,b/2") { return expect_refresh_except([]) }
@@ -1126,13 +1173,13 @@ test "after a crash in a run without a key, keys are new just if its fill was wr
     prepare_refresh()
     operation = each(1..=most_keyed_file_operations)
     crash = each(Crash.all)
-    (_, crashed) = sim.pause_at_file_operation(operation, 1m, fill, _ => cause(crash))
+    (_, crashed) = sim.pause_at_file_operation(operation, 1m, () => usual.run(), _ => cause(crash))
     expect crashed is none or operation < most_keyed_file_operations  // So none was left out.
 
     if read_file("s.csv") == csv_of("a,2,a/1 b,2,") { return expect_refresh_except([]) }
     expect_rows("a,2,a/1 b,2,b/2")
     save_rows("a,3,a/1 b,3,b/2")
-    expect fill_by_key().stdout
+    expect keyed.run().stdout
       == lines([outdated(2, "a/1"), outdated(3, "b/2"), "0 filled, 2 outdated, 0 failed"])
   })
 }
@@ -1148,7 +1195,7 @@ test "whichever disk call fails, a refresh is reported just if it's written, and
       disk.supports_swaps = can_swap
     })
 
-    ran = fill_by_key()
+    ran = keyed.run()
     has_failed = main_host().edit_disk(disk => replace(edit disk.failing_calls, []).is_empty())
     expect not has_failed or calls < most_disk_calls  // So no call was left out.
 
@@ -1161,23 +1208,20 @@ test "whichever disk call fails, a refresh is reported just if it's written, and
 test "whatever fails during a refresh, the next run knows our answers" with scenarios {
   with_rows("", () => {
     prepare_refresh()
-    _ = simulate(fill_by_key)
+    _ = simulate(() => keyed.run())
     expect_refresh_except([])
   })
 }
 
-// In these tests the zip is the only input, and the weight chooses the rows.
-const choosing_arguments = "s.csv -c cost -i zip --only kg=1 -- quote"
-
-fn fill_chosen() -> CommandResult { run_command(choosing_arguments) }
+const choosing = Call { ..by_zip, only: ["kg=1"] }
 
 test "answers that were saved without --only are used with it, in the chosen rows alone"
     with scenarios {
   with_rows("a,1, b,2,", () => {
-    expect run_command("s.csv -c cost -i zip -- quote").exit_code == 0
+    expect by_zip.run().exit_code == 0
     save_rows("a,1, b,2, c,2,")
     report = lines([`row 2: filled: "a"`, "1 filled, 0 outdated, 0 failed, 2 skipped"])
-    expect fill_chosen() == CommandResult { stdout: report }
+    expect choosing.run() == CommandResult { stdout: report }
     expect_rows("a,1,a b,2, c,2,")
     expect asked() == ["a", "b"]
   })
@@ -1186,7 +1230,7 @@ test "answers that were saved without --only are used with it, in the chosen row
 test "a row that stops being chosen isn't asked about once the sheet has been read again"
     with scenarios {
   with_rows("a,1, b,1, c,1, d,2,", () => {
-    process = start_command(choosing_arguments)
+    process = choosing.start()
     wait(25s)
     save_rows("a,1, b,2, c,2, d,1,")
     expect process.wait_for_exit(1h) == 0
@@ -1200,12 +1244,12 @@ test "nothing is written in a row that stops being chosen just before any file o
   with_rows("a,1, b,2,", () => {
     operation = each(1..=most_file_operations)
     (ran, save) =
-      sim.pause_at_file_operation(operation, 1m, fill_chosen, _ => save_rows("a,2, b,1,"))
+      sim.pause_at_file_operation(operation, 1m, () => choosing.run(), _ => save_rows("a,2, b,1,"))
     expect ran.exit_code == 0
     if save is none { return expect_rows("a,1,a b,2,") }
 
     expect operation < most_file_operations  // So no operation was left out.
-    expect fill_chosen().exit_code == 0
+    expect choosing.run().exit_code == 0
     expect_rows("a,2, b,1,b")
   })
 }
@@ -1216,12 +1260,12 @@ test "a row that stops being chosen just before any file operation isn't refresh
     unshipped = "zip,kg,cost,shipped\na,2,a/1,\n"
     shipped = "zip,kg,cost,shipped\na,2,a/1,today\n"
     write_file("s.csv", unshipped)
-    arguments = "--only shipped= {keyed_arguments}"
+    call = Call { ..keyed, only: ["shipped="] }
     operation = each(1..=most_keyed_file_operations)
     (_, save) = sim.pause_at_file_operation(
       operation,
       1m,
-      () => run_command(arguments),
+      () => call.run(),
       _ => write_file("s.csv", shipped),
     )
     if save is none {
@@ -1238,14 +1282,13 @@ test "after a crash at any file operation, a skipped stale answer is reported, a
     with scenarios {
   with_rows("", () => {
     prepare_refresh()
-    arguments = "--only zip=b {keyed_arguments}"
+    call = Call { ..keyed, only: ["zip=b"] }
     operation = each(1..=most_keyed_file_operations)
     crash = each(Crash.all)
-    (_, crashed) =
-      sim.pause_at_file_operation(operation, 1m, () => run_command(arguments), _ => cause(crash))
+    (_, crashed) = sim.pause_at_file_operation(operation, 1m, () => call.run(), _ => cause(crash))
     expect crashed is none or operation < most_keyed_file_operations  // So none was left out.
 
-    ran = run_command(arguments)
+    ran = call.run()
     expect ran.exit_code == 1 and ran.stdout.contains(outdated(2, "a/1"))
     expect ran.stdout.ends_with("1 outdated, 0 failed, 1 skipped\n")
     expect_rows("a,2,a/1 b,2,b/2")
@@ -1255,7 +1298,7 @@ test "after a crash at any file operation, a skipped stale answer is reported, a
 
 test "a key that's shared with a skipped row is repeated" with scenarios {
   with_rows("a,1, a,2,", () => {
-    expect run_command("--key zip {choosing_arguments}").stderr == mention_of_repeated("a")
+    expect Call { ..choosing, key: "zip" }.run().stderr == mention_of_repeated("a")
     expect_rows("a,1,a a,2,")
   })
 }
@@ -1279,7 +1322,7 @@ test "saved answers that are a link to another sheet are refused" with scenarios
       file_details.make_symlink("../other.csv", "s.csv.fill/answers")
     })
 
-    ran = fill()
+    ran = usual.run()
     expect read_file("other.csv") == other
     expect ran.exit_code == 2 and ran.stderr.contains("s.csv.fill/answers")
     expect_rows("a,1,")
@@ -1289,10 +1332,10 @@ test "saved answers that are a link to another sheet are refused" with scenarios
 test "a folder that's a link to another client's is refused" with scenarios {
   with_rows("a,1,", () => {
     write_file("other.csv", csv_of("a,2,a/1"))
-    expect run_command(keyed_arguments.replace("s.csv", "other.csv")).exit_code == 0
+    expect Call { ..keyed, sheet: "other.csv" }.run().exit_code == 0
     main_host().run_function(() => file_details.make_symlink("other.csv.fill", "s.csv.fill"))
-    ran = fill_by_key()
-    expect run_command(keyed_arguments.replace("s.csv", "other.csv")).exit_code == 0
+    ran = keyed.run()
+    expect Call { ..keyed, sheet: "other.csv" }.run().exit_code == 0
     expect read_file("other.csv") == csv_of("a,2,a/1")
     expect ran == refusal_of_link("s.csv.fill")
     expect_rows("a,1,")
@@ -1366,8 +1409,8 @@ test "whatever is planted in the folder, runs change nothing of another client's
     (kind, spot) = (each(Plant.all), each(Spot.all))
     plant(kind, spot)
     (theirs, everything) = (files_in("other"), files_in("."))
-    arguments = each(usual_arguments, keyed_arguments)
-    runs = [run_command(arguments), run_command(arguments)]
+    call = each(usual, keyed)
+    runs = [call.run(), call.run()]
     expect files_in("other") == theirs
 
     if kind is not :hard_link and spot.is_refused {
@@ -1388,7 +1431,7 @@ test "a link that's planted just before any file operation isn't followed" with 
     spot = each(Spot.all)
     operation = each(1..=most_keyed_file_operations)
     (_, planted) =
-      sim.pause_at_file_operation(operation, 1m, fill_by_key, _ => plant(:link_to_twin, spot))
+      sim.pause_at_file_operation(operation, 1m, () => keyed.run(), _ => plant(:link_to_twin, spot))
     expect planted is none or operation < most_keyed_file_operations  // So none was left out.
     expect files_in("other") == theirs
   })
@@ -1397,14 +1440,14 @@ test "a link that's planted just before any file operation isn't followed" with 
 test "a run stops once its folder has been moved away, and the answer goes with the folder"
     with scenarios {
   with_rows("a,1, b,2,", () => {
-    process = start_command(usual_arguments)
+    process = usual.start()
     wait(5s)
     main_host().run_function(() => io.rename("s.csv.fill", "moved"))
     expect process.wait_for_exit(1h) == 2 and process.stderr().contains("s.csv.fill")
     expect_rows("a,1, b,2,")
 
     main_host().run_function(() => io.rename("moved", "s.csv.fill"))
-    expect fill().exit_code == 0
+    expect usual.run().exit_code == 0
     expect asked() == ["a/1", "b/2"]
   })
 }
@@ -1413,11 +1456,10 @@ test "an answer that two columns share is outdated in both once the command chan
     with scenarios {
   with_rows("", () => {
     write_file("s.csv", "there,here,out,back\na,b,,\nc,a,,\n")
-    expect run_command("s.csv -c out -i there -- quote").exit_code == 0
-    expect run_command("s.csv -c back -i here -- quote").exit_code == 0
+    expect Column.out.call("quote").run().exit_code == 0
+    expect Column.back.call("quote").run().exit_code == 0
     stdout = lines([outdated(2, "b"), outdated(3, "a"), "0 filled, 2 outdated, 0 failed"])
-    expect run_command("s.csv -c back -i here -- quote --air")
-      == CommandResult { exit_code: 1, stdout }
+    expect Column.back.call("quote --air").run() == CommandResult { exit_code: 1, stdout }
   })
 }
 
@@ -1425,6 +1467,8 @@ table Column | input: Str {
   out        | "there"
   back       | "here"
 }
+
+fn Column.call(self, command: Str) -> Call { Call { column: @name, inputs: [@input], command } }
 
 // Whether the rows of `back` have all of the inputs of `out`, some of them or none.
 table Overlap | sheet: Str {
@@ -1442,18 +1486,18 @@ test "whatever has filled which column, and however it ended, no cell is typed i
   with_rows("", () => {
     write_file("s.csv", overlap.sheet)
     for (column, price, crash) in runs {
-      arguments = "s.csv -c {column.name} -i {column.input} -- quote {price}"
+      call = column.call("quote {price}")
       if crash is some(kind) {
-        _ = start_command(arguments)
+        _ = call.start()
         wait(command_time * 3 / 2)
         cause(kind)
       } else {
-        expect not run_command(arguments).stdout.contains("typed")
+        expect not call.run().stdout.contains("typed")
       }
     }
 
     for column in Column.all {
-      report = run_command("s.csv -c {column.name} -i {column.input} -- quote new").stdout
+      report = column.call("quote new").run().stdout
       expect not report.contains("typed")
     }
   })
@@ -1466,24 +1510,24 @@ fn mention_of_rename(from: Str, to: Str) -> Text {
 test "our answers are refreshed under a column's new heading, and the client's stay"
     with scenarios {
   with_rows("a,1, b,2,--air/b/2", () => {
-    expect fill_by_key().exit_code == 0
+    expect keyed.run().exit_code == 0
     write_file("s.csv", "zip,kg,price\na,1,a/1\nb,2,--air/b/2\n")
     stdout = lines([
       `row 2: refreshed: "a/1" is now "--air/a/1"`,
       "0 filled, 1 refreshed, 0 outdated, 0 failed, 1 typed by hand",
     ])
-    expect run_command("{keyed_arguments.replace("cost", "price")} --air")
+    expect Call { ..keyed, column: "price", command: "quote --air" }.run()
       == CommandResult { stdout, stderr: mention_of_rename("cost", "price") }
   })
 }
 
 test "a typed price that equals its row's answer isn't ours under a new heading" with scenarios {
   with_rows("a,2, b,2,2", () => {
-    expect run_command("s.csv -c cost -i kg --key zip -- quote").exit_code == 0
+    expect keyed_by_weight.run().exit_code == 0
     for weight in [2, 3] {
       renamed = "zip,kg,price\na,2,2\nb,{weight},2\n"
       write_file("s.csv", renamed)
-      expect run_command("s.csv -c price -i kg --key zip -- quote").exit_code == 0
+      expect Call { ..keyed_by_weight, column: "price" }.run().exit_code == 0
       expect read_file("s.csv") == renamed
     }
   })
@@ -1494,7 +1538,7 @@ test "a crash at any file operation after a rename loses nothing, whatever the h
   with_rows("", () => {
     // Only the key tells of the first two rows, and only the saved answers of the other two.
     save_rows("a,1, b,2, ,3, ,4,/3")
-    expect fill_by_key().exit_code == 0
+    expect keyed.run().exit_code == 0
     rows = "a,1,a/1\nb,2,a/1\n,3,/3\n,4,/3\n"
     write_file("s.csv", "zip,kg,price\n{rows}")
     operation = each(1..=most_file_operations)
@@ -1502,14 +1546,15 @@ test "a crash at any file operation after a rename loses nothing, whatever the h
     (_, crashed) = sim.pause_at_file_operation(
       operation,
       1m,
-      () => run_command(keyed_arguments.replace("cost", "price")),
+      () => Call { ..keyed, column: "price" }.run(),
       _ => cause(crash),
     )
     expect crashed is none or operation < most_file_operations  // So no operation was left out.
 
     heading = each("price", "cost", "shipping")
     write_file("s.csv", "zip,kg,{heading}\n{rows}")
-    expect run_command("{keyed_arguments.replace("cost", heading)} --air").stdout == lines([
+    ran = Call { ..keyed, column: heading, command: "quote --air" }.run()
+    expect ran.stdout == lines([
       `row 2: refreshed: "a/1" is now "--air/a/1"`,
       outdated(4, "/3"),
       "0 filled, 1 refreshed, 1 outdated, 0 failed, 2 typed by hand",
@@ -1517,17 +1562,15 @@ test "a crash at any file operation after a rename loses nothing, whatever the h
   })
 }
 
-fn fill_column(heading: Str, command: Str = "quote") -> CommandResult {
-  run_command("s.csv -c {heading} -i kg --key zip -- {command}")
-}
-
 test "a column is new if none is gone, or if several are, and then those are named" with scenarios {
   with_rows("", () => {
     write_file("s.csv", "zip,kg,cost,tax\na,1,,\n")
-    for heading in ["cost", "tax"] { expect fill_column(heading).stderr == "" }
+    for heading in ["cost", "tax"] {
+      expect Call { ..keyed_by_weight, column: heading }.run().stderr == ""
+    }
 
     write_file("s.csv", "zip,kg,price,duty\na,1,1,1\nb,2,,\n")
-    ran = run_command("s.csv -c price -i kg {each("", "--key zip")} -- quote --air")
+    ran = Call { ..each(by_weight, keyed_by_weight), column: "price", command: "quote --air" }.run()
     expect ran.stdout.ends_with("1 filled, 0 outdated, 0 failed, 1 typed by hand\n")
     expect ran.stderr
       == "sheetfill: the column cost and the column tax are gone, "
@@ -1535,22 +1578,25 @@ test "a column is new if none is gone, or if several are, and then those are nam
 
     // They're still remembered, so with one heading back, the other's rename is followed.
     write_file("s.csv", "zip,kg,price,duty,cost\na,1,1,1,1\n")
-    expect fill_column("price").stderr == ""
-    expect fill_column("duty", "quote --air").stderr == mention_of_rename("tax", "duty")
+    expect Call { ..keyed_by_weight, column: "price" }.run().stderr == ""
+    expect Call { ..keyed_by_weight, column: "duty", command: "quote --air" }.run().stderr
+      == mention_of_rename("tax", "duty")
     expect read_file("s.csv") == "zip,kg,price,duty,cost\na,1,1,--air/1,1\n"
   })
 }
 
 test "a new column under a renamed one's old heading shares nothing with it" with scenarios {
   with_rows("a,1, b,1,", () => {
-    expect fill_column("cost").exit_code == 0
+    expect keyed_by_weight.run().exit_code == 0
     write_file("s.csv", "zip,kg,price\na,1,1\nb,1,1\n")
-    expect fill_column("price").stderr == mention_of_rename("cost", "price")
+    expect Call { ..keyed_by_weight, column: "price" }.run().stderr
+      == mention_of_rename("cost", "price")
 
     write_file("s.csv", "zip,kg,price,cost\na,1,1,1\nb,1,1,\n")
     stdout = lines([`row 3: filled: "--air/1"`, "1 filled, 0 outdated, 0 failed, 1 typed by hand"])
-    expect fill_column("cost", "quote --air") == CommandResult { stdout }
-    expect fill_column("price", "quote --sea").stdout
+    expect Call { ..keyed_by_weight, column: "cost", command: "quote --air" }.run()
+      == CommandResult { stdout }
+    expect Call { ..keyed_by_weight, column: "price", command: "quote --sea" }.run().stdout
       .ends_with("2 refreshed, 0 outdated, 0 failed\n")
     expect read_file("s.csv") == "zip,kg,price,cost\na,1,--sea/1,1\nb,1,--sea/1,--air/1\n"
   })
@@ -1560,12 +1606,15 @@ test "keys that an earlier version saved without their column's heading follow a
     with scenarios {
   with_rows("", () => {
     write_file("s.csv", "zip,kg,cost,tax\na,1,,\n")
-    for heading in ["cost", "tax"] { expect fill_column(heading).exit_code == 0 }
+    for heading in ["cost", "tax"] {
+      expect Call { ..keyed_by_weight, column: heading }.run().exit_code == 0
+    }
+
     saved = read_file("s.csv.fill/answers") else panic("the run saved its answers")
     write_file("s.csv.fill/answers", lines(saved.lines().filter(line => not line.contains("used"))))
 
     write_file("s.csv", "zip,kg,cost,duty\na,2,1,1\n")
-    expect fill_column("duty").stderr
+    expect Call { ..keyed_by_weight, column: "duty" }.run().stderr
       == "sheetfill: a column whose heading wasn't saved is gone, "
         + "so duty is taken for its new heading\n"
     expect read_file("s.csv") == "zip,kg,cost,duty\na,2,1,2\n"
@@ -1575,27 +1624,27 @@ test "keys that an earlier version saved without their column's heading follow a
 test "a typed price stays after its key was repeated, or after a fill without a key"
     with scenarios {
   with_rows("a,2, b,1,", () => {
-    expect fill_column("cost").exit_code == 0
+    expect keyed_by_weight.run().exit_code == 0
     save_rows("a,2,2 b,2,2")
-    expect fill_column("cost").stdout.ends_with("1 typed by hand\n")
+    expect keyed_by_weight.run().stdout.ends_with("1 typed by hand\n")
 
     if each(true, false) {
       save_rows("a,2,2 b,2,2 b,5,")
-      expect fill_column("cost").stderr == mention_of_repeated("b")
+      expect keyed_by_weight.run().stderr == mention_of_repeated("b")
     } else {
       save_rows("a,2,2 b,2,2 c,5,")
-      expect run_command("s.csv -c cost -i kg -- quote").exit_code == 0
+      expect by_weight.run().exit_code == 0
     }
 
     save_rows("a,2,2 b,2,2")
-    expect fill_column("cost") == CommandResult { stdout: "0 filled, 0 outdated, 0 failed\n" }
+    expect keyed_by_weight.run() == CommandResult { stdout: "0 filled, 0 outdated, 0 failed\n" }
     save_rows("a,3,2 b,3,2")
     stdout = lines([
       `row 2: refreshed: "2" is now "3"`,
       outdated(3, "2"),
       "0 filled, 1 refreshed, 1 outdated, 0 failed",
     ])
-    expect fill_column("cost") == CommandResult { exit_code: 1, stdout }
+    expect keyed_by_weight.run() == CommandResult { exit_code: 1, stdout }
     expect_rows("a,3,3 b,3,2")
   })
 }
@@ -1617,7 +1666,7 @@ test "whatever runs follow, a price that was typed under a known key is never re
 ) with scenarios {
   set_time_limit(120s)
   with_rows("a,2, b,1,", () => {
-    expect fill_column("cost").exit_code == 0
+    expect keyed_by_weight.run().exit_code == 0
     save_rows("a,2,2 b,2,2")
 
     // A run has to see the row, but needn't have a key or find it alone.
@@ -1633,8 +1682,8 @@ test "whatever runs follow, a price that was typed under a known key is never re
     for visit in [first] + visits + last {
       rows = visit.company.rows.replace("KG", "{visit.weight}")
       save_rows("c,4, {rows}")
-      arguments = "s.csv -c cost -i kg {if visit.has_key { "--key zip" } else { "" }} -- quote"
-      _ = start_command(arguments)
+      call = if visit.has_key { keyed_by_weight } else { by_weight }
+      _ = call.start()
       wait(if visit.crash is none { 1m } else { 1s })
       if visit.crash is some(crash) { cause(crash) }
       if visit.company is not :deleted {
@@ -1647,16 +1696,16 @@ test "whatever runs follow, a price that was typed under a known key is never re
 test "a cell of the client's can become ours once it's emptied, or another key has been named"
     with scenarios {
   with_rows("a,2, b,1,", () => {
-    expect fill_column("cost").exit_code == 0
+    expect keyed_by_weight.run().exit_code == 0
     save_rows("a,2,2 b,2,2 c,4,")
-    expect run_command("s.csv -c cost -i kg -- quote").exit_code == 0
-    key = each("", "--key kg")
-    if key == "" { save_rows("a,2,2 b,2,") }
-    expect run_command("s.csv -c cost -i kg {key} -- quote").exit_code == 0
+    expect by_weight.run().exit_code == 0
+    key = each<Text?>(none, "kg")
+    if key is none { save_rows("a,2,2 b,2,") }
+    expect Call { ..by_weight, key }.run().exit_code == 0
 
-    expect fill_column("cost").exit_code == 0
+    expect keyed_by_weight.run().exit_code == 0
     save_rows("b,3,2")
-    expect fill_column("cost").exit_code == 0
+    expect keyed_by_weight.run().exit_code == 0
     expect_rows("b,3,3")
   })
 }

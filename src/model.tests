@@ -41,11 +41,11 @@ pub type Heading = cost | price | shipping
 pub type Method = courier | pickup
 
 // The rows that runs choose. Their headings are another column's, an input's and a key's.
-pub table Choice  | options: Str {
+pub table Choice  | conditions: Str {
   every_row       | ""
-  by_courier      | "--only method=courier"
-  by_courier_to_c | "--only method=courier --only zip=c"
-  without_id      | "--only id="
+  by_courier      | "method=courier"
+  by_courier_to_c | "method=courier zip=c"
+  without_id      | "id="
 }
 
 pub type Edit =
