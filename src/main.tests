@@ -14,67 +14,18 @@ import server/scenarios {
   start_command, wait, write_file,
 }
 import ./model { Carrier, Choice, Edit, Ending, KeyColumn, Model, Zip }
-
-const command_time = 20s
-
-port Witness {
-  note(question: Str)
+import ./scenes/support/calls {
+  Call, Crash, by_weight, by_zip, cause, fail_at_each_disk_call, keyed, keyed_by_weight, usual,
 }
-
-shared type Notebook { questions: List<Text> = [] }
-
-Notebook is Witness {
-  fn note(edit self, question: Str) { @questions.push(question) }
+import ./scenes/support/commands { Notebook, Witness, asked, command_time, other_program }
+import ./scenes/support/sheets { csv_of, expect_rows, save_rows }
+import ./scenes/support/wording {
+  lines, mention_of_rename, mention_of_repeated, mention_of_set_aside, outdated,
 }
 
 with Witness = Notebook {}
 
-// The slow command. Its answer shows its arguments, and it fails for the zip "bad".
-fn quote() -> u8 {
-  arguments = Env.args().map(argument => "{argument}")
-  Witness.note(arguments.join("/"))
-  _ = tasks.sleep(command_time)
-  Console.print(arguments.join("/"))
-  if arguments.has("bad") { io.report(3, "no route") } else { 0 }
-}
-
-// Another slow command, whose answers don't show what they're for.
-fn price() -> u8 {
-  [carrier_name, zip_name, _] = Env.args() else panic("it's given a carrier, a zip and a weight")
-  carrier = Carrier.from_name("{carrier_name}") else panic("the carrier is one of the model's")
-  zip = Zip.from_name("{zip_name}") else panic("the zip is one of the model's")
-  Witness.note("{carrier.name}/{zip.name}")
-  _ = tasks.sleep(command_time)
-  if zip is :noisy {
-    Console.print("x".repeat(32_000))
-    return 0
-  }
-
-  Console.print(model.price_of(carrier, zip) else return io.report(3, "no route"))
-  0
-}
-
-// A command that prints the files in pieces/, one at a time.
-fn recite() -> u8 {
-  for name in io.list_names("pieces") {
-    io.write_stdout(io.read("pieces/{name}"))
-    _ = tasks.sleep(1ms)
-  }
-
-  0
-}
-
-fn other_program(name: Str) -> u8 {
-  match name {
-    "price" => price()
-    "recite" => recite() catch e { io.report(1, "{e}") }
-    else => quote()
-  }
-}
-
-fn csv_of(rows: Str) -> Text { "zip,kg,cost\n{rows.replace(" ", "\n")}\n" }
-
-// Runs a scene on a machine whose sheet has these rows, which are written with spaces between them.
+// Runs a scene on a machine whose sheet has these rows.
 fn with_rows(rows: Str, scene: fn()) {
   text = csv_of(rows)
   scenarios.run(
@@ -85,48 +36,6 @@ fn with_rows(rows: Str, scene: fn()) {
     scene,
   )
 }
-
-fn save_rows(rows: Str) { write_file("s.csv", csv_of(rows)) }
-fn expect_rows(rows: Str) { expect read_file("s.csv") == csv_of(rows) }
-fn lines(each_line: [Str]) -> Text { "{each_line.join("\n")}\n" }
-
-// A command line. A test names just the parts in which it differs from the usual one.
-data Call {
-  sheet: Text = "s.csv",
-  column: Text = "cost",
-  inputs: List<Text> = ["zip", "kg"],
-  key: Text? = none,
-  only: List<Text> = [],
-  timeout: Duration? = none,
-  command: Text = "quote",
-}
-
-const usual = Call {}
-
-// The zip is the key, so a new weight makes a row's answer stale.
-const keyed = Call { key: "zip" }
-
-// The weight is the only input, so a price is easy to type, and rows can share one.
-const by_weight = Call { inputs: ["kg"] }
-const keyed_by_weight = Call { ..by_weight, key: "zip" }
-
-// The zip is the only input, which leaves the weight free to choose or name the rows.
-const by_zip = Call { inputs: ["zip"] }
-
-fn Call.run(self) -> CommandResult { run_command(@arguments()) }
-fn Call.start(self) -> HostProcess { start_command(@arguments()) }
-
-fn Call.arguments(self) -> Text {
-  var options = ""
-  if @key is some(key) { options += "--key {key} " }
-  if @timeout is some(timeout) { options += "--timeout {timeout} " }
-  for condition in @only { options += "--only {condition} " }
-  inputs = @inputs.map(input => "-i {input}").join(" ")
-  "{options}{@sheet} -c {@column} {inputs} -- {@command}"
-}
-
-// The arguments of each start of the slow command so far.
-fn asked() -> List<Text> { Witness.questions }
 
 test "empty cells are filled, and the same inputs are only asked about once" with scenarios {
   with_rows("a,1, b,2,free a,1, ,, c,,", () => {
@@ -435,10 +344,6 @@ test "a mistake in the arguments runs nothing and changes nothing" with scenario
   })
 }
 
-fn mention_of_repeated(key: Str) -> Text {
-  "sheetfill: the key {key} is repeated, so its rows are handled as if they had none\n"
-}
-
 test "the first repeated key is named once, and its rows are filled as usual" with scenarios {
   with_rows("a,1, b,2, b,3, a,4,", () => {
     ran = keyed.run()
@@ -489,10 +394,6 @@ test "a conflict stops a run that still has work to do" with scenarios {
   })
 }
 
-fn mention_of(name: Str) -> Text {
-  "sheetfill: a version of the sheet was set aside as {name}, so compare the two and then remove it\n"
-}
-
 test "a version that was set aside is mentioned, and needs attention, until it's removed"
     with scenarios {
   with_rows("a,1,", () => {
@@ -503,7 +404,7 @@ test "a version that was set aside is mentioned, and needs attention, until it's
     ran = usual.run()
     expect ran.exit_code == 1
     expect ran.stdout == lines([`row 2: filled: "a/1"`, "1 filled, 0 outdated, 0 failed"])
-    expect ran.stderr == mention_of("s.csv.conflict-2.csv")
+    expect ran.stderr == mention_of_set_aside("s.csv.conflict-2.csv")
     remove_file("s.csv.conflict-2.csv")
     expect usual.run() == CommandResult { stdout: "0 filled, 0 outdated, 0 failed\n" }
   })
@@ -605,39 +506,23 @@ test "a run doesn't succeed by filling a file that its link has stopped leading 
   })
 }
 
-const most_file_operations = 150
-
 test "a save just before any of a run's file operations is kept" with scenarios {
   with_rows("a,1, b,2,", () => {
     edited = "b,2,mine a,7, a,1,"
-    operation = each(1..=most_file_operations)
-    (ran, save) =
-      sim.pause_at_file_operation(operation, 1m, () => usual.run(), _ => save_rows(edited))
+    (ran, save) = usual.pause_at_each_file_operation(() => save_rows(edited))
     expect ran.exit_code == 0
     if save is none { return expect_rows("a,1,a/1 b,2,b/2") }
 
-    expect operation < most_file_operations  // So no operation was left out.
     expect usual.run().exit_code == 0
     expect_rows("b,2,mine a,7,a/7 a,1,a/1")
     expect Set.of(asked()).size == asked().size
   })
 }
 
-const most_disk_calls = 300
-
 test "the rows that are reported as filled are those that were, whichever disk call fails"
     with scenarios {
   with_rows("a,1, b,2, c,3,", () => {
-    calls = each(0..=most_disk_calls)
-    can_swap = each(true, false)
-    main_host().edit_disk((edit disk) => {
-      disk.failing_calls = [calls]
-      disk.supports_swaps = can_swap
-    })
-
-    ran = usual.run()
-    has_failed = main_host().edit_disk(disk => replace(edit disk.failing_calls, []).is_empty())
-    expect not has_failed or calls < most_disk_calls  // So no call was left out.
+    ran = usual.run_with_each_disk_call_failing()
 
     text = read_file("s.csv") else panic("the sheet is never removed")
     var report = ""
@@ -656,11 +541,7 @@ test "a conflict fails its run and isn't lost, whichever two disk calls in a row
     process = usual.start()
     wait(25s)
     write_file("s.csv.fill/spare-0-1", "their other version")
-    calls = each(0..=most_disk_calls)
-    main_host().edit_disk((edit disk) => disk.failing_calls = [calls, 0])
-    expect process.wait_for_exit(1h) == 2
-    has_failed = main_host().edit_disk(disk => replace(edit disk.failing_calls, []).size < 2)
-    expect not has_failed or calls < most_disk_calls  // So no call was left out.
+    expect fail_at_each_disk_call(2, () => process.wait_for_exit(1h)) == 2
 
     ran = usual.run()
     expect ran.exit_code != 0 and ran.stderr.contains("s.csv.conflict-1.csv")
@@ -703,9 +584,7 @@ test "a signal to stop writes in the answers so far, and the next run carries on
 test "a signal at any file operation leaves each saved answer in the sheet and the report"
     with scenarios {
   with_rows("a,1, b,2,", () => {
-    operation = each(1..=most_file_operations)
-    (ran, _) =
-      sim.pause_at_file_operation(operation, 1m, () => usual.run(), _ => scenarios.send_sigterm())
+    (ran, _) = usual.pause_at_each_file_operation(() => scenarios.send_sigterm())
 
     // A run that's stopped before it has loaded its answers has nothing to report.
     if ran.stdout == "" {
@@ -772,10 +651,7 @@ test "whatever fails, the sheet is whole, and the next run repeats no saved answ
 test "after a crash at any file operation, the client can edit the sheet as they find it"
     with scenarios {
   with_rows("a,1, b,2,", () => {
-    operation = each(1..=most_file_operations)
-    crash = each(Crash.all)
-    (_, crashed) = sim.pause_at_file_operation(operation, 1m, () => usual.run(), _ => cause(crash))
-    expect crashed is none or operation < most_file_operations  // So no operation was left out.
+    usual.crash_at_each_file_operation()
 
     was_filled = read_file("s.csv") == csv_of("a,1,a/1 b,2,b/2")
     if not was_filled { expect_rows("a,1, b,2,") }
@@ -792,23 +668,11 @@ test "after a crash at any file operation, the client can edit the sheet as they
 test "after a crash at any file operation, the next run tells of a conflict" with scenarios {
   with_rows("a,1,", () => {
     write_file("s.csv.fill/spare-0-1", "their other version")
-    operation = each(1..=most_file_operations)
-    crash = each(Crash.all)
-    (_, crashed) = sim.pause_at_file_operation(operation, 1m, () => usual.run(), _ => cause(crash))
-    expect crashed is none or operation < most_file_operations  // So no operation was left out.
+    usual.crash_at_each_file_operation()
 
     expect usual.run().stderr.contains("s.csv.conflict-1.csv")
     expect read_file("s.csv.conflict-1.csv") == "their other version"
   })
-}
-
-type Crash = kill | power_cut
-
-fn cause(crash: Crash) {
-  match crash {
-    :kill => scenarios.kill()
-    :power_cut => power_loss()
-  }
 }
 
 type CommandCount = Int where 0 <= it < Zip.all.size
@@ -847,7 +711,10 @@ fn compare_with_model(steps: [Step]) {
           _ = expected.ask(carrier)
           expect Ending(ran.exit_code, ran.stdout) == expected.finish(carrier)
           var messages = ""
-          if expected.has_version_set_aside { messages += mention_of("s.csv.conflict-1.csv") }
+          if expected.has_version_set_aside {
+            messages += mention_of_set_aside("s.csv.conflict-1.csv")
+          }
+
           if former_heading is some(former) {
             messages += mention_of_rename(former.name, expected.heading.name)
           }
@@ -1004,12 +871,6 @@ test "however a typed cell goes, an old answer that takes its place is outdated"
   ])
 }
 
-const most_keyed_file_operations = 250
-
-fn outdated(row_number: Int, cell: Str) -> Text {
-  "row {row_number}: outdated: \"{cell}\" is an answer for other inputs or another command"
-}
-
 fn saved_files() -> List<(Text, List<u8>)> {
   main_host().edit_disk(
     disk => disk.files
@@ -1127,23 +988,16 @@ test "what the client types just before any file operation of a refresh is never
     with scenarios {
   with_rows("", () => {
     prepare_refresh()
-    operation = each(1..=most_keyed_file_operations)
-    (ran, typed) = sim.pause_at_file_operation(
-      operation,
-      1m,
-      () => keyed.run(),
-      _ => {
-        // The hardest value to tell from ours is the one that's about to be written.
-        is_written = read_file("s.csv") == csv_of("a,2,a/2 b,2,b/2")
-        cells = if is_written { ["a!", "b!"] } else { ["a/2", "b/2"] }
-        save_rows("a,2,{cells[0]} b,2,{cells[1]}")
-        cells
-      },
-    )
+    (ran, typed) = keyed.pause_at_each_file_operation(() => {
+      // The hardest value to tell from ours is the one that's about to be written.
+      is_written = read_file("s.csv") == csv_of("a,2,a/2 b,2,b/2")
+      cells = if is_written { ["a!", "b!"] } else { ["a/2", "b/2"] }
+      save_rows("a,2,{cells[0]} b,2,{cells[1]}")
+      cells
+    })
 
     expect ran.exit_code == 0
     cells = typed else return expect_refresh_except([])
-    expect operation < most_keyed_file_operations  // So no operation was left out.
     expect_refresh_except(cells)
   })
 }
@@ -1152,10 +1006,7 @@ test "after a crash at any file operation, our answers are still ours, and nothi
     with scenarios {
   with_rows("", () => {
     prepare_refresh()
-    operation = each(1..=most_keyed_file_operations)
-    crash = each(Crash.all)
-    (_, crashed) = sim.pause_at_file_operation(operation, 1m, () => keyed.run(), _ => cause(crash))
-    expect crashed is none or operation < most_keyed_file_operations  // So none was left out.
+    keyed.crash_at_each_file_operation()
 
     if read_file("s.csv") == csv_of("a,2,a/2 b,2,b/2") { return expect_refresh_except([]) }
     expect_rows("a,2,a/1 b,2,")
@@ -1171,10 +1022,7 @@ test "after a crash in a run without a key, keys are new just if its fill was wr
     with scenarios {
   with_rows("", () => {
     prepare_refresh()
-    operation = each(1..=most_keyed_file_operations)
-    crash = each(Crash.all)
-    (_, crashed) = sim.pause_at_file_operation(operation, 1m, () => usual.run(), _ => cause(crash))
-    expect crashed is none or operation < most_keyed_file_operations  // So none was left out.
+    usual.crash_at_each_file_operation()
 
     if read_file("s.csv") == csv_of("a,2,a/1 b,2,") { return expect_refresh_except([]) }
     expect_rows("a,2,a/1 b,2,b/2")
@@ -1188,16 +1036,7 @@ test "whichever disk call fails, a refresh is reported just if it's written, and
     with scenarios {
   with_rows("", () => {
     prepare_refresh()
-    calls = each(0..=most_disk_calls)
-    can_swap = each(true, false)
-    main_host().edit_disk((edit disk) => {
-      disk.failing_calls = [calls]
-      disk.supports_swaps = can_swap
-    })
-
-    ran = keyed.run()
-    has_failed = main_host().edit_disk(disk => replace(edit disk.failing_calls, []).is_empty())
-    expect not has_failed or calls < most_disk_calls  // So no call was left out.
+    ran = keyed.run_with_each_disk_call_failing()
 
     expect ran.stdout.contains(`row 2: refreshed: "a/1" is now "a/2"`)
       == (read_file("s.csv") == csv_of("a,2,a/2 b,2,b/2"))
@@ -1242,13 +1081,10 @@ test "a row that stops being chosen isn't asked about once the sheet has been re
 test "nothing is written in a row that stops being chosen just before any file operation"
     with scenarios {
   with_rows("a,1, b,2,", () => {
-    operation = each(1..=most_file_operations)
-    (ran, save) =
-      sim.pause_at_file_operation(operation, 1m, () => choosing.run(), _ => save_rows("a,2, b,1,"))
+    (ran, save) = choosing.pause_at_each_file_operation(() => save_rows("a,2, b,1,"))
     expect ran.exit_code == 0
     if save is none { return expect_rows("a,1,a b,2,") }
 
-    expect operation < most_file_operations  // So no operation was left out.
     expect choosing.run().exit_code == 0
     expect_rows("a,2, b,1,b")
   })
@@ -1261,19 +1097,12 @@ test "a row that stops being chosen just before any file operation isn't refresh
     shipped = "zip,kg,cost,shipped\na,2,a/1,today\n"
     write_file("s.csv", unshipped)
     call = Call { ..keyed, only: ["shipped="] }
-    operation = each(1..=most_keyed_file_operations)
-    (_, save) = sim.pause_at_file_operation(
-      operation,
-      1m,
-      () => call.run(),
-      _ => write_file("s.csv", shipped),
-    )
+    (_, save) = call.pause_at_each_file_operation(() => write_file("s.csv", shipped))
     if save is none {
       expect read_file("s.csv") == unshipped.replace("a/1", "a/2")
       return
     }
 
-    expect operation < most_keyed_file_operations  // So no operation was left out.
     expect read_file("s.csv") == shipped
   })
 }
@@ -1283,10 +1112,7 @@ test "after a crash at any file operation, a skipped stale answer is reported, a
   with_rows("", () => {
     prepare_refresh()
     call = Call { ..keyed, only: ["zip=b"] }
-    operation = each(1..=most_keyed_file_operations)
-    crash = each(Crash.all)
-    (_, crashed) = sim.pause_at_file_operation(operation, 1m, () => call.run(), _ => cause(crash))
-    expect crashed is none or operation < most_keyed_file_operations  // So none was left out.
+    call.crash_at_each_file_operation()
 
     ran = call.run()
     expect ran.exit_code == 1 and ran.stdout.contains(outdated(2, "a/1"))
@@ -1429,10 +1255,7 @@ test "a link that's planted just before any file operation isn't followed" with 
     prepare_other_client()
     theirs = files_in("other")
     spot = each(Spot.all)
-    operation = each(1..=most_keyed_file_operations)
-    (_, planted) =
-      sim.pause_at_file_operation(operation, 1m, () => keyed.run(), _ => plant(:link_to_twin, spot))
-    expect planted is none or operation < most_keyed_file_operations  // So none was left out.
+    _ = keyed.pause_at_each_file_operation(() => plant(:link_to_twin, spot))
     expect files_in("other") == theirs
   })
 }
@@ -1503,10 +1326,6 @@ test "whatever has filled which column, and however it ended, no cell is typed i
   })
 }
 
-fn mention_of_rename(from: Str, to: Str) -> Text {
-  "sheetfill: the column {from} is gone, so {to} is taken for its new heading\n"
-}
-
 test "our answers are refreshed under a column's new heading, and the client's stay"
     with scenarios {
   with_rows("a,1, b,2,--air/b/2", () => {
@@ -1541,15 +1360,7 @@ test "a crash at any file operation after a rename loses nothing, whatever the h
     expect keyed.run().exit_code == 0
     rows = "a,1,a/1\nb,2,a/1\n,3,/3\n,4,/3\n"
     write_file("s.csv", "zip,kg,price\n{rows}")
-    operation = each(1..=most_file_operations)
-    crash = each(Crash.all)
-    (_, crashed) = sim.pause_at_file_operation(
-      operation,
-      1m,
-      () => Call { ..keyed, column: "price" }.run(),
-      _ => cause(crash),
-    )
-    expect crashed is none or operation < most_file_operations  // So no operation was left out.
+    Call { ..keyed, column: "price" }.crash_at_each_file_operation()
 
     heading = each("price", "cost", "shipping")
     write_file("s.csv", "zip,kg,{heading}\n{rows}")
