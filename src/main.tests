@@ -1,17 +1,14 @@
 // These tests run the real main on a simulated machine.
 import codec
-import crc
 import csv
 import exec { Script }
 import file_details
 import sha256
-import sim
 import system
 import tasks
 import unix
 import server/scenarios {
-  CommandResult, HostProcess, main_host, power_loss, read_file, remove_file, run_command,
-  start_command, wait, write_file,
+  CommandResult, main_host, power_loss, read_file, remove_file, run_command, wait, write_file,
 }
 import ./model { Carrier, Choice, Edit, Ending, KeyColumn, Model, Zip }
 import ./scenes/support/calls {
@@ -26,7 +23,7 @@ import ./scenes/support/wording {
 with Witness = Notebook {}
 
 // Runs a scene on a machine whose sheet has these rows.
-fn with_rows(rows: Str, scene: fn()) {
+pub fn with_rows(rows: Str, scene: fn()) {
   text = csv_of(rows)
   scenarios.run(
     main,
@@ -35,97 +32,6 @@ fn with_rows(rows: Str, scene: fn()) {
     other_programs: other_program,
     scene,
   )
-}
-
-test "empty cells are filled, and the same inputs are only asked about once" with scenarios {
-  with_rows("a,1, b,2,free a,1, ,, c,,", () => {
-    report = lines([
-      `row 2: filled: "a/1"`,
-      `row 4: filled: "a/1"`,
-      `row 6: filled: "c/"`,
-      "3 filled, 0 outdated, 0 failed, 1 typed by hand",
-    ])
-    expect usual.run() == CommandResult { stdout: report }
-    expect_rows("a,1,a/1 b,2,free a,1,a/1 ,, c,,c/")
-    expect usual.run()
-      == CommandResult { stdout: "0 filled, 0 outdated, 0 failed, 1 typed by hand\n" }
-    expect asked() == ["a/1", "c/"]
-  })
-}
-
-test "saved answers find their rows in a rearranged copy of the empty sheet" with scenarios {
-  with_rows("a,1, b,2, c,3,", () => {
-    expect usual.run().exit_code == 0
-    write_file("s.csv", "cost,note,kg,zip\n,x,3,c\n,y,9,b\n,z,1,a\n")
-    expect usual.run().exit_code == 0
-    expect read_file("s.csv") == "cost,note,kg,zip\nc/3,x,3,c\nb/9,y,9,b\na/1,z,1,a\n"
-    expect asked() == ["a/1", "b/2", "c/3", "b/9"]
-  })
-}
-
-test "an edited row is reported as outdated until its cell is emptied" with scenarios {
-  with_rows("a,1,", () => {
-    expect usual.run().exit_code == 0
-    save_rows("a,5,a/1")
-    report = lines([
-      `row 2: outdated: "a/1" is an answer for other inputs or another command`,
-      "0 filled, 1 outdated, 0 failed",
-    ])
-    expect usual.run() == CommandResult { exit_code: 1, stdout: report }
-    expect_rows("a,5,a/1")
-
-    save_rows("a,5,")
-    expect usual.run().exit_code == 0
-    expect_rows("a,5,a/5")
-  })
-}
-
-test "a typed value isn't called outdated when another row gets it as an answer" with scenarios {
-  with_rows("a,1, b,2,a/1", () => {
-    expect usual.run().stdout.ends_with("1 filled, 0 outdated, 0 failed, 1 typed by hand\n")
-    journal = read_file("s.csv.fill/answers")
-    expect usual.run()
-      == CommandResult { stdout: "0 filled, 0 outdated, 0 failed, 1 typed by hand\n" }
-    expect read_file("s.csv.fill/answers") == journal
-  })
-}
-
-test "a value that was typed for some inputs counts as typed in any row that has them"
-    with scenarios {
-  with_rows("a,1, b,2,a/1", () => {
-    expect usual.run().exit_code == 0
-    save_rows("b,2,a/1 b,2,a/1 b,3,a/1")
-    report = lines([
-      `row 4: outdated: "a/1" is an answer for other inputs or another command`,
-      "0 filled, 1 outdated, 0 failed, 2 typed by hand",
-    ])
-    expect usual.run() == CommandResult { exit_code: 1, stdout: report }
-  })
-}
-
-test "an answer isn't taken for a typed cell that has since been emptied" with scenarios {
-  with_rows("a,1,a/1", () => {
-    expect usual.run().exit_code == 0
-    save_rows("a,1,")
-    expect usual.run().exit_code == 0
-    report = lines([
-      `row 2: outdated: "a/1" is an answer for other inputs or another command`,
-      "0 filled, 1 outdated, 0 failed",
-    ])
-    expect Call { command: "quote --air" }.run() == CommandResult { exit_code: 1, stdout: report }
-  })
-}
-
-test "each command has its own answers" with scenarios {
-  with_rows("a,1,", () => {
-    for (extra, answer) in [("", "a/1"), ("-c --", "-c/--/a/1"), ("", "a/1")] {
-      save_rows("a,1,")
-      expect Call { command: "quote {extra}" }.run().exit_code == 0
-      expect_rows("a,1,{answer}")
-    }
-
-    expect asked() == ["a/1", "-c/--/a/1"]
-  })
 }
 
 test "a failed row is reported, doesn't stop the others, and is tried once in each run"
@@ -142,15 +48,6 @@ test "a failed row is reported, doesn't stop the others, and is tried once in ea
     expect usual.run().exit_code == 1
     expect_rows("bad,1, a,1,a/1 bad,1, a,1,,")
     expect asked() == ["bad/1", "a/1", "bad/1"]
-  })
-}
-
-test "a stray comma that pushes a weight into the column doesn't pass for typing" with scenarios {
-  with_rows("a,b,2,", () => {
-    report =
-      lines(["row 2: failed: it has more cells than the header", "0 filled, 0 outdated, 1 failed"])
-    expect usual.run() == CommandResult { exit_code: 1, stdout: report }
-    expect_rows("a,b,2,")
   })
 }
 
@@ -228,19 +125,6 @@ test "a command that prints too much is reported for that, and not for its exit 
   })
 }
 
-test "a longer answer that was saved before there was a limit is still used" with scenarios {
-  with_rows("a,1,", () => {
-    value = "x".repeat(40_000)
-    entry = `{"type":"answer","command":["quote"],"inputs":["a","1"],"column":"cost","value":"`
-      + value
-      + `"}`
-    write_file("s.csv.fill/answers", "{Int(crc.crc32(0, entry)).hex(8)} {entry}\n")
-    expect usual.run().exit_code == 0
-    expect_rows("a,1,{value}")
-    expect asked().is_empty()
-  })
-}
-
 test "what a command prints can't forge a line of the report or control the terminal"
     with scenarios {
   with_rows("a,1, b,2,", () => {
@@ -297,20 +181,6 @@ test "a cell gets all that was printed but the final line endings, in whatever p
     expect ran.exit_code == if answer == "" { 1 } else { 0 }
     text = read_file("s.csv") else panic("the sheet is never removed")
     expect csv.rows(text, ',') == [["zip", "kg", "cost"], ["a", "1", answer]]
-  })
-}
-
-test "a damaged answer is reported and asked for again, but a torn end isn't reported"
-    with scenarios {
-  with_rows("a,1, b,2,", () => {
-    expect usual.run().exit_code == 0
-    saved = read_file("s.csv.fill/answers") else panic("the run saved its answers")
-    write_file("s.csv.fill/answers", "{saved.replace("b/2", "b/3")}torn")
-    save_rows("a,1, b,2,")
-    expect usual.run().stderr
-      == "sheetfill: line 2 of s.csv.fill/answers is damaged, and is ignored\n"
-    expect_rows("a,1,a/1 b,2,b/2")
-    expect asked() == ["a/1", "b/2", "b/2"]
   })
 }
 
@@ -1272,57 +1142,6 @@ test "a run stops once its folder has been moved away, and the answer goes with 
     main_host().run_function(() => io.rename("moved", "s.csv.fill"))
     expect usual.run().exit_code == 0
     expect asked() == ["a/1", "b/2"]
-  })
-}
-
-test "an answer that two columns share is outdated in both once the command changes"
-    with scenarios {
-  with_rows("", () => {
-    write_file("s.csv", "there,here,out,back\na,b,,\nc,a,,\n")
-    expect Column.out.call("quote").run().exit_code == 0
-    expect Column.back.call("quote").run().exit_code == 0
-    stdout = lines([outdated(2, "b"), outdated(3, "a"), "0 filled, 2 outdated, 0 failed"])
-    expect Column.back.call("quote --air").run() == CommandResult { exit_code: 1, stdout }
-  })
-}
-
-table Column | input: Str {
-  out        | "there"
-  back       | "here"
-}
-
-fn Column.call(self, command: Str) -> Call { Call { column: @name, inputs: [@input], command } }
-
-// Whether the rows of `back` have all of the inputs of `out`, some of them or none.
-table Overlap | sheet: Str {
-  whole       | "there,here,out,back\na,b,,\nb,a,,\n"
-  partial     | "there,here,out,back\na,c,,\nb,a,,\n"
-  separate    | "there,here,out,back\na,c,,\nb,d,,\n"
-}
-
-type Price = Int where 1 <= it <= 3
-
-test "whatever has filled which column, and however it ended, no cell is typed if nobody types" (
-  overlap: Overlap,
-  runs: List<(Column, Price, Crash?)>,
-) with scenarios {
-  with_rows("", () => {
-    write_file("s.csv", overlap.sheet)
-    for (column, price, crash) in runs {
-      call = column.call("quote {price}")
-      if crash is some(kind) {
-        _ = call.start()
-        wait(command_time * 3 / 2)
-        cause(kind)
-      } else {
-        expect not call.run().stdout.contains("typed")
-      }
-    }
-
-    for column in Column.all {
-      report = column.call("quote new").run().stdout
-      expect not report.contains("typed")
-    }
   })
 }
 
