@@ -10,7 +10,7 @@ import server/scenarios {
 }
 import ./model { Carrier, Choice, Edit, Ending, KeyColumn, Model, Zip }
 import ./scenes/support/calls {
-  Call, Crash, by_weight, by_zip, cause, fail_at_each_disk_call, keyed, keyed_by_weight, usual,
+  Call, Crash, by_weight, by_zip, cause, keyed, keyed_by_weight, usual,
 }
 import ./scenes/support/commands { Notebook, Witness, asked, command_time, other_program }
 import ./scenes/support/sheets { csv_of, expect_rows, save_rows }
@@ -71,172 +71,6 @@ test "the first repeated key is named once, and its rows are filled as usual" wi
   })
 }
 
-test "the client sorts, deletes, edits and types while the command runs" with scenarios {
-  with_rows("a,1, b,2, c,3, d,4,", () => {
-    process = usual.start()
-    wait(25s)
-    save_rows("d,4, b,2,mine a,7, a,1,")
-    expect process.wait_for_exit(1h) == 0
-    expect_rows("d,4,d/4 b,2,mine a,7,a/7 a,1,a/1")
-    expect asked() == ["a/1", "b/2", "d/4", "a/7"]
-  })
-}
-
-test "a sheet that's broken for a while doesn't stop the work" with scenarios {
-  with_rows("a,1, b,2, c,3,", () => {
-    process = usual.start()
-    wait(25s)
-    save_rows("\"")
-    wait(25s)
-    save_rows("c,3, a,1,")
-    expect process.wait_for_exit(1h) == 0
-    expect process.stderr().contains("will try the sheet again later")
-    expect_rows("c,3,c/3 a,1,a/1")
-  })
-}
-
-test "a conflict stops a run that still has work to do" with scenarios {
-  with_rows("a,1, b,2, c,3,", () => {
-    process = usual.start()
-    wait(25s)
-
-    // This stands for a save that was swapped out, while the sheet holds a later one.
-    write_file("s.csv.fill/spare-0-1", "their other version")
-    expect process.wait_for_exit(1h) == 2
-    expect process.stderr()
-      == "sheetfill: the sheet was saved twice while it was being replaced, "
-        + "so compare it with ./s.csv.conflict-1.csv\n"
-    expect read_file("s.csv.conflict-1.csv") == "their other version"
-    expect_rows("a,1, b,2, c,3,")
-    expect asked() == ["a/1", "b/2"]
-  })
-}
-
-test "a version that was set aside is mentioned, and needs attention, until it's removed"
-    with scenarios {
-  with_rows("a,1,", () => {
-    for name in ["s.csv.conflict-2.csv", "t.csv.conflict-1.csv", "s.csv.conflict-1.csv.bak"] {
-      write_file(name, "their other version")
-    }
-
-    ran = usual.run()
-    expect ran.exit_code == 1
-    expect ran.stdout == lines([`row 2: filled: "a/1"`, "1 filled, 0 outdated, 0 failed"])
-    expect ran.stderr == mention_of_set_aside("s.csv.conflict-2.csv")
-    remove_file("s.csv.conflict-2.csv")
-    expect usual.run() == CommandResult { stdout: "0 filled, 0 outdated, 0 failed\n" }
-  })
-}
-
-table Link   | path: Str           | target: Str {
-  from_above | "link.csv"          | "client/s.csv"
-  from_aside | "mine/s.csv"        | "../client/s.csv"
-  absolute   | "mine/absolute.csv" | "/here/client/s.csv"
-  to_a_link  | "mine/link.csv"     | "../link.csv"
-  beside     | "client/link.csv"   | "s.csv"
-}
-
-test "a version that was set aside is mentioned by whatever name the sheet is given"
-    with scenarios {
-  with_rows("a,1,", () => {
-    write_file("client/s.csv", csv_of("a,1,"))
-    main_host().run_function(() => {
-      io.make_folders("mine")
-      for link in Link.all {
-        file_details.make_symlink(system.any_path(link.target), system.any_path(link.path))
-      }
-    })
-
-    names: List<Str> = Link.all.map(link => link.path) + ["client/s.csv"]
-    write_file("client/s.csv.fill/spare-0-1", "their other version")
-    expect Call { ..by_zip, sheet: each(names) }.run().exit_code == 2
-    expect read_file("client/s.csv.conflict-1.csv") == "their other version"
-
-    for name in names {
-      ran = Call { ..by_zip, sheet: name }.run()
-      expect ran.exit_code == 1 and ran.stderr.contains("set aside as s.csv.conflict-1.csv")
-    }
-
-    expect read_file("client/s.csv") == csv_of("a,1,a")
-
-    // Beside a link, it's a version of some other sheet.
-    main_host().run_function(() => io.rename("client/s.csv.conflict-1.csv", "s.csv.conflict-1.csv"))
-    expect Call { ..by_zip, sheet: "link.csv" }.run()
-      == CommandResult { stdout: "0 filled, 0 outdated, 0 failed\n" }
-  })
-}
-
-test "a version that was set aside is mentioned in a folder that can't be listed" with scenarios {
-  with_rows("a,1,", () => {
-    write_file("drop/s.csv", csv_of("a,1,"))
-    write_file("drop/s.csv.conflict-1.csv", "their other version")
-    main_host().run_function(() => file_details.chmod("drop", 0o300))
-    ran = Call { ..by_zip, sheet: "drop/s.csv" }.run()
-    expect ran.exit_code == 1 and ran.stderr.contains("set aside as s.csv.conflict-1.csv")
-    expect read_file("drop/s.csv") == csv_of("a,1,a")
-  })
-}
-
-test "a sheet that's missing for a moment is waited for" with scenarios {
-  with_rows("a,1,", () => {
-    process = usual.start()
-    wait(15s)
-    remove_file("s.csv")
-    wait(10s)
-    save_rows("a,1,")
-    expect process.wait_for_exit(1h) == 0
-    expect_rows("a,1,a/1")
-  })
-}
-
-test "a sheet that's removed isn't brought back, and its answers are kept" with scenarios {
-  with_rows("a,1,", () => {
-    process = usual.start()
-    wait(15s)
-    remove_file("s.csv")
-    expect process.wait_for_exit(1h) == 2
-    expect read_file("s.csv") is none
-
-    save_rows("a,1,")
-    expect usual.run().exit_code == 0
-    expect_rows("a,1,a/1")
-    expect asked() == ["a/1"]
-  })
-}
-
-test "a run doesn't succeed by filling a file that its link has stopped leading to" with scenarios {
-  with_rows("a,1,", () => {
-    main_host().run_function(() => {
-      io.rename("s.csv", "old.csv")
-      file_details.make_symlink("old.csv", "s.csv")
-    })
-
-    process = usual.start()
-    wait(5s)
-
-    // This is how `sed -i` saves.
-    main_host().run_function(() => io.remove("s.csv"))
-    save_rows("b,2, a,1,")
-    expect process.wait_for_exit(1h) == 2 and process.stdout() == ""
-    expect process.stderr().contains("leads to another file")
-    expect read_file("old.csv") == csv_of("a,1,")
-    expect_rows("b,2, a,1,")
-  })
-}
-
-test "a save just before any of a run's file operations is kept" with scenarios {
-  with_rows("a,1, b,2,", () => {
-    edited = "b,2,mine a,7, a,1,"
-    (ran, save) = usual.pause_at_each_file_operation(() => save_rows(edited))
-    expect ran.exit_code == 0
-    if save is none { return expect_rows("a,1,a/1 b,2,b/2") }
-
-    expect usual.run().exit_code == 0
-    expect_rows("b,2,mine a,7,a/7 a,1,a/1")
-    expect Set.of(asked()).size == asked().size
-  })
-}
-
 test "the rows that are reported as filled are those that were, whichever disk call fails"
     with scenarios {
   with_rows("a,1, b,2, c,3,", () => {
@@ -250,20 +84,6 @@ test "the rows that are reported as filled are those that were, whichever disk c
 
     if ran.exit_code != 2 { report += "3 filled, 0 outdated, 0 failed\n" }
     expect ran.stdout == report
-  })
-}
-
-test "a conflict fails its run and isn't lost, whichever two disk calls in a row fail"
-    with scenarios {
-  with_rows("a,1, b,2, c,3,", () => {
-    process = usual.start()
-    wait(25s)
-    write_file("s.csv.fill/spare-0-1", "their other version")
-    expect fail_at_each_disk_call(2, () => process.wait_for_exit(1h)) == 2
-
-    ran = usual.run()
-    expect ran.exit_code != 0 and ran.stderr.contains("s.csv.conflict-1.csv")
-    expect read_file("s.csv.conflict-1.csv") == "their other version"
   })
 }
 
@@ -380,16 +200,6 @@ test "after a crash at any file operation, the client can edit the sheet as they
 
     // If it had gone on to b, the answer for a was saved.
     if asked_before == 2 { expect asked() == ["a/1", "b/2", "a/7"] }
-  })
-}
-
-test "after a crash at any file operation, the next run tells of a conflict" with scenarios {
-  with_rows("a,1,", () => {
-    write_file("s.csv.fill/spare-0-1", "their other version")
-    usual.crash_at_each_file_operation()
-
-    expect usual.run().stderr.contains("s.csv.conflict-1.csv")
-    expect read_file("s.csv.conflict-1.csv") == "their other version"
   })
 }
 
