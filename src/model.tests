@@ -1,5 +1,5 @@
-// A plain model of a sheet and its runs, written from NOTES.md and README.md. main.tests compares
-// the two.
+// A plain model of a sheet and its runs, written from NOTES.md and README.md.
+// scenes/against_model.tests compares it with the program.
 
 // With so few zips, rows often share their inputs, or get back those that they once had.
 // The command exits with 3 for `bad`, and prints too much for `noisy`.
