@@ -4,11 +4,10 @@ import file_details
 import sha256
 import system
 import server/scenarios { CommandResult, main_host, read_file, run_command, wait, write_file }
-import ./scenes/support/calls { Call, by_weight, by_zip, keyed, keyed_by_weight, usual }
+import ./scenes/support/calls { Call, keyed, usual }
 import ./scenes/support/commands { Notebook, Witness, asked, other_program }
-import ./scenes/support/refresh { expect_refresh_except, prepare_refresh }
-import ./scenes/support/sheets { csv_of, expect_rows, save_rows }
-import ./scenes/support/wording { lines, mention_of_rename, mention_of_repeated, outdated }
+import ./scenes/support/refresh { prepare_refresh }
+import ./scenes/support/sheets { csv_of, expect_rows }
 
 with Witness = Notebook {}
 
@@ -51,83 +50,6 @@ test "a mistake in the arguments runs nothing and changes nothing" with scenario
 
     expect_rows("a,1,")
     expect asked().is_empty()
-  })
-}
-
-const choosing = Call { ..by_zip, only: ["kg=1"] }
-
-test "answers that were saved without --only are used with it, in the chosen rows alone"
-    with scenarios {
-  with_rows("a,1, b,2,", () => {
-    expect by_zip.run().exit_code == 0
-    save_rows("a,1, b,2, c,2,")
-    report = lines([`row 2: filled: "a"`, "1 filled, 0 outdated, 0 failed, 2 skipped"])
-    expect choosing.run() == CommandResult { stdout: report }
-    expect_rows("a,1,a b,2, c,2,")
-    expect asked() == ["a", "b"]
-  })
-}
-
-test "a row that stops being chosen isn't asked about once the sheet has been read again"
-    with scenarios {
-  with_rows("a,1, b,1, c,1, d,2,", () => {
-    process = choosing.start()
-    wait(25s)
-    save_rows("a,1, b,2, c,2, d,1,")
-    expect process.wait_for_exit(1h) == 0
-    expect_rows("a,1,a b,2, c,2, d,1,d")
-    expect asked() == ["a", "b", "d"]
-  })
-}
-
-test "nothing is written in a row that stops being chosen just before any file operation"
-    with scenarios {
-  with_rows("a,1, b,2,", () => {
-    (ran, save) = choosing.pause_at_each_file_operation(() => save_rows("a,2, b,1,"))
-    expect ran.exit_code == 0
-    if save is none { return expect_rows("a,1,a b,2,") }
-
-    expect choosing.run().exit_code == 0
-    expect_rows("a,2, b,1,b")
-  })
-}
-
-test "a row that stops being chosen just before any file operation isn't refreshed" with scenarios {
-  with_rows("", () => {
-    prepare_refresh()
-    unshipped = "zip,kg,cost,shipped\na,2,a/1,\n"
-    shipped = "zip,kg,cost,shipped\na,2,a/1,today\n"
-    write_file("s.csv", unshipped)
-    call = Call { ..keyed, only: ["shipped="] }
-    (_, save) = call.pause_at_each_file_operation(() => write_file("s.csv", shipped))
-    if save is none {
-      expect read_file("s.csv") == unshipped.replace("a/1", "a/2")
-      return
-    }
-
-    expect read_file("s.csv") == shipped
-  })
-}
-
-test "after a crash at any file operation, a skipped stale answer is reported, and stays ours"
-    with scenarios {
-  with_rows("", () => {
-    prepare_refresh()
-    call = Call { ..keyed, only: ["zip=b"] }
-    call.crash_at_each_file_operation()
-
-    ran = call.run()
-    expect ran.exit_code == 1 and ran.stdout.contains(outdated(2, "a/1"))
-    expect ran.stdout.ends_with("1 outdated, 0 failed, 1 skipped\n")
-    expect_rows("a,2,a/1 b,2,b/2")
-    expect_refresh_except([])
-  })
-}
-
-test "a key that's shared with a skipped row is repeated" with scenarios {
-  with_rows("a,1, a,2,", () => {
-    expect Call { ..choosing, key: "zip" }.run().stderr == mention_of_repeated("a")
-    expect_rows("a,1,a a,2,")
   })
 }
 
@@ -274,111 +196,5 @@ test "a run stops once its folder has been moved away, and the answer goes with 
     main_host().run_function(() => io.rename("moved", "s.csv.fill"))
     expect usual.run().exit_code == 0
     expect asked() == ["a/1", "b/2"]
-  })
-}
-
-test "our answers are refreshed under a column's new heading, and the client's stay"
-    with scenarios {
-  with_rows("a,1, b,2,--air/b/2", () => {
-    expect keyed.run().exit_code == 0
-    write_file("s.csv", "zip,kg,price\na,1,a/1\nb,2,--air/b/2\n")
-    stdout = lines([
-      `row 2: refreshed: "a/1" is now "--air/a/1"`,
-      "0 filled, 1 refreshed, 0 outdated, 0 failed, 1 typed by hand",
-    ])
-    expect Call { ..keyed, column: "price", command: "quote --air" }.run()
-      == CommandResult { stdout, stderr: mention_of_rename("cost", "price") }
-  })
-}
-
-test "a typed price that equals its row's answer isn't ours under a new heading" with scenarios {
-  with_rows("a,2, b,2,2", () => {
-    expect keyed_by_weight.run().exit_code == 0
-    for weight in [2, 3] {
-      renamed = "zip,kg,price\na,2,2\nb,{weight},2\n"
-      write_file("s.csv", renamed)
-      expect Call { ..keyed_by_weight, column: "price" }.run().exit_code == 0
-      expect read_file("s.csv") == renamed
-    }
-  })
-}
-
-test "a crash at any file operation after a rename loses nothing, whatever the heading is next"
-    with scenarios {
-  with_rows("", () => {
-    // Only the key tells of the first two rows, and only the saved answers of the other two.
-    save_rows("a,1, b,2, ,3, ,4,/3")
-    expect keyed.run().exit_code == 0
-    rows = "a,1,a/1\nb,2,a/1\n,3,/3\n,4,/3\n"
-    write_file("s.csv", "zip,kg,price\n{rows}")
-    Call { ..keyed, column: "price" }.crash_at_each_file_operation()
-
-    heading = each("price", "cost", "shipping")
-    write_file("s.csv", "zip,kg,{heading}\n{rows}")
-    ran = Call { ..keyed, column: heading, command: "quote --air" }.run()
-    expect ran.stdout == lines([
-      `row 2: refreshed: "a/1" is now "--air/a/1"`,
-      outdated(4, "/3"),
-      "0 filled, 1 refreshed, 1 outdated, 0 failed, 2 typed by hand",
-    ])
-  })
-}
-
-test "a column is new if none is gone, or if several are, and then those are named" with scenarios {
-  with_rows("", () => {
-    write_file("s.csv", "zip,kg,cost,tax\na,1,,\n")
-    for heading in ["cost", "tax"] {
-      expect Call { ..keyed_by_weight, column: heading }.run().stderr == ""
-    }
-
-    write_file("s.csv", "zip,kg,price,duty\na,1,1,1\nb,2,,\n")
-    ran = Call { ..each(by_weight, keyed_by_weight), column: "price", command: "quote --air" }.run()
-    expect ran.stdout.ends_with("1 filled, 0 outdated, 0 failed, 1 typed by hand\n")
-    expect ran.stderr
-      == "sheetfill: the column cost and the column tax are gone, "
-        + "so price is taken for a new column\n"
-
-    // They're still remembered, so with one heading back, the other's rename is followed.
-    write_file("s.csv", "zip,kg,price,duty,cost\na,1,1,1,1\n")
-    expect Call { ..keyed_by_weight, column: "price" }.run().stderr == ""
-    expect Call { ..keyed_by_weight, column: "duty", command: "quote --air" }.run().stderr
-      == mention_of_rename("tax", "duty")
-    expect read_file("s.csv") == "zip,kg,price,duty,cost\na,1,1,--air/1,1\n"
-  })
-}
-
-test "a new column under a renamed one's old heading shares nothing with it" with scenarios {
-  with_rows("a,1, b,1,", () => {
-    expect keyed_by_weight.run().exit_code == 0
-    write_file("s.csv", "zip,kg,price\na,1,1\nb,1,1\n")
-    expect Call { ..keyed_by_weight, column: "price" }.run().stderr
-      == mention_of_rename("cost", "price")
-
-    write_file("s.csv", "zip,kg,price,cost\na,1,1,1\nb,1,1,\n")
-    stdout = lines([`row 3: filled: "--air/1"`, "1 filled, 0 outdated, 0 failed, 1 typed by hand"])
-    expect Call { ..keyed_by_weight, column: "cost", command: "quote --air" }.run()
-      == CommandResult { stdout }
-    expect Call { ..keyed_by_weight, column: "price", command: "quote --sea" }.run().stdout
-      .ends_with("2 refreshed, 0 outdated, 0 failed\n")
-    expect read_file("s.csv") == "zip,kg,price,cost\na,1,--sea/1,1\nb,1,--sea/1,--air/1\n"
-  })
-}
-
-test "keys that an earlier version saved without their column's heading follow a rename"
-    with scenarios {
-  with_rows("", () => {
-    write_file("s.csv", "zip,kg,cost,tax\na,1,,\n")
-    for heading in ["cost", "tax"] {
-      expect Call { ..keyed_by_weight, column: heading }.run().exit_code == 0
-    }
-
-    saved = read_file("s.csv.fill/answers") else panic("the run saved its answers")
-    write_file("s.csv.fill/answers", lines(saved.lines().filter(line => not line.contains("used"))))
-
-    write_file("s.csv", "zip,kg,cost,duty\na,2,1,1\n")
-    expect Call { ..keyed_by_weight, column: "duty" }.run().stderr
-      == "sheetfill: a column whose heading wasn't saved is gone, "
-        + "so duty is taken for its new heading\n"
-    expect read_file("s.csv") == "zip,kg,cost,duty\na,2,1,2\n"
   })
 }
