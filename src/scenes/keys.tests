@@ -53,6 +53,22 @@ test "the first repeated key is named once, and its rows are filled as usual" wi
   })
 }
 
+test "a key is new after it was repeated, even if nothing else changed in that run" with scenarios {
+  with_rows("a,1,", () => {
+    expect keyed.run().exit_code == 0
+    save_rows("a,1,a/1 a,1,a/1")
+    expect keyed.run() == CommandResult {
+      stdout: "0 filled, 0 outdated, 0 failed\n",
+      stderr: mention_of_repeated("a"),
+    }
+
+    save_rows("a,2,a/1")
+    stdout = lines([outdated(2, "a/1"), "0 filled, 1 outdated, 0 failed"])
+    expect keyed.run() == CommandResult { exit_code: 1, stdout }
+    expect_rows("a,2,a/1")
+  })
+}
+
 table Interlude        | column: Str | key: Str? | command: Str | keeps_keys: Bool {
   fills_nothing        | "cost"      | none      | "quote bad"  | true
   fills_a_cell         | "cost"      | none      | "quote"      | false
