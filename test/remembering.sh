@@ -1,23 +1,11 @@
 #!/bin/sh
 # Follows a sheet through a planted link, a repeated key, a rename and a second column.
-set -eu
-
-save() { printf '%s\n' "$@" > s.csv; }
-holds() { printf '%s\n' "$@" | diff - s.csv; }
-
-# Takes the exit code and the arguments. The report is expected on standard input.
-fill() {
-  expected=$1 code=0
-  shift
-  "$PROGRAM" "$@" > report 2> errors || code=$?
-  diff - report
-  test "$code" = "$expected"
-}
+. "$(dirname "$0")/helpers.sh"
 
 # Takes what the client does while the command runs, and the exit code.
 quote() {
   printf '%s\necho $(($1 * 4))\n' "$1" > quote.sh
-  fill "$2" s.csv --column Cost --input Kg --key Order -- sh quote.sh
+  run "$2" s.csv --column Cost --input Kg --key Order -- sh quote.sh
 }
 
 mkdir client
@@ -35,7 +23,7 @@ holds Order,Kg,Cost A1,2,8 B2,1,4 C3,2,8
 
 # The saved answers are a symbolic link, and then a hard one.
 for _ in symbolic hard; do
-  fill 2 client/s.csv --column Cost --input Kg -- expr 4 '*' < /dev/null
+  run 2 client/s.csv --column Cost --input Kg -- expr 4 '*' < /dev/null
   grep -q s.csv.fill/answers errors
   rm client/s.csv.fill/answers
   ln other.csv client/s.csv.fill/answers
@@ -61,7 +49,7 @@ holds Order,Kg,Cost A1,5,4 B2,5,20 C3,2,8 D4,5,20 E5,6,24
 
 # Cost is renamed.
 save Order,Kg,Shipping B2,5,20 C3,3,8 D4,5,20 F6,5,
-fill 0 s.csv --column Shipping --input Kg --key Order -- expr 5 '*' << END
+run 0 s.csv --column Shipping --input Kg --key Order -- expr 5 '*' << END
 row 2: refreshed: "20" is now "25"
 row 4: refreshed: "20" is now "25"
 row 5: filled: "25"
@@ -72,12 +60,12 @@ holds Order,Kg,Shipping B2,5,25 C3,3,8 D4,5,25 F6,5,25
 
 # The 25 was calculated for Shipping, and the 24 by a command that was never used for Back.
 save Order,Kg,Shipping,BackKg,Back B2,5,25,5, C3,3,8,2, D4,5,25,1,24
-fill 0 s.csv --column Back --input BackKg -- expr 5 '*' << END
+run 0 s.csv --column Back --input BackKg -- expr 5 '*' << END
 row 2: filled: "25"
 row 3: filled: "10"
 2 filled, 0 outdated, 0 failed, 1 typed by hand
 END
-fill 1 s.csv --column Back --input BackKg -- expr 6 '*' << END
+run 1 s.csv --column Back --input BackKg -- expr 6 '*' << END
 row 2: outdated: "25" is an answer for other inputs or another command
 row 3: outdated: "10" is an answer for other inputs or another command
 0 filled, 2 outdated, 0 failed, 1 typed by hand
@@ -85,7 +73,7 @@ END
 holds Order,Kg,Shipping,BackKg,Back B2,5,25,5,25 C3,3,8,2,10 D4,5,25,1,24
 
 save Order,Line,Kg,Cost A1,1,1,
-fill 2 s.csv --column Cost --input Kg --key Order --key Line -- expr 4 '*' < /dev/null
+run 2 s.csv --column Cost --input Kg --key Order --key Line -- expr 4 '*' < /dev/null
 grep -q -e --key errors
 holds Order,Line,Kg,Cost A1,1,1,
 
