@@ -27,3 +27,7 @@ fill() {
   shift
   run "$expected" s.csv --column Cost --input Kg "$@"
 }
+
+# Writes quote.sh, which runs these commands, as a client who edits during a run, and then prints
+# four times the weight. To the program, `sh quote.sh` is the same command each time.
+quote_after() { printf '%s\necho $(($1 * 4))\n' "$1" > quote.sh; }
