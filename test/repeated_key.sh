@@ -1,5 +1,5 @@
 #!/bin/sh
-# A typed price stays, even though its key was repeated for a while.
+# A key that has been repeated is new again, but a price that was typed under it stays.
 . "$(dirname "$0")/helpers.sh"
 
 start Order,Kg,Cost A1,2, B2,1, C3,2,8
@@ -31,3 +31,20 @@ row 2: outdated: "4" is an answer for other inputs or another command
 1 filled, 1 refreshed, 1 outdated, 0 failed, 1 typed by hand
 END
 holds Order,Kg,Cost A1,5,4 B2,5,20 C3,2,8 D4,5,20 E5,6,24
+
+# D4's price is ours. Its row is copied, and that's the only change that this run sees.
+save Order,Kg,Cost D4,5,20 D4,5,20
+quote_after :
+fill 0 --key Order -- sh quote.sh << END
+0 filled, 0 outdated, 0 failed
+END
+grep -q D4 errors
+holds Order,Kg,Cost D4,5,20 D4,5,20
+
+# So D4 is new, and its stale price is only reported.
+save Order,Kg,Cost D4,6,20
+fill 1 --key Order -- sh quote.sh << END
+row 2: outdated: "20" is an answer for other inputs or another command
+0 filled, 1 outdated, 0 failed
+END
+holds Order,Kg,Cost D4,6,20
