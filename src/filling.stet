@@ -4,12 +4,13 @@ import tasks
 import ./command
 import ./journal { Journal }
 import ./ledger { Ledger }
+import ./ledger_id { LedgerId }
 import ./matching
 import ./memory { Answer, Entry, Memory, Use }
 import ./renaming
 import ./report { Report }
 import ./sheet { Columns, Fill, Inputs, Row, Sheet }
-import ./sheet_file { Conflict, SavedLedger, SheetFile }
+import ./sheet_file { Conflict, NextLedger, SheetFile }
 
 // How long to ask questions before the sheet is read and written again. Writing it after every
 // answer would be slow for a large sheet, and would keep interrupting a client's editor.
@@ -47,8 +48,8 @@ pub fn fill(path: Path, take job: Job) -> Report {
     SheetFile.recover,
     SheetFile.read_ledger,
     SheetFile.save_ledger,
-    SheetFile.other_ledger_ids,
-    SheetFile.name_ledger,
+    SheetFile.ledger_ids,
+    SheetFile.move_ledger,
     SheetFile.kept_versions,
     Journal.open,
     Journal.save,
@@ -323,19 +324,16 @@ fn Run.follow_keys(self, edit current: Sheet, key_column: Str) -> Ledger {
   current.set_owners(current.rows.map(row => keys.owner_of(row, @journal.memory)))
   has_changed = keys.note_rows(current.rows)
   has_repeats = keys.make_all_new(current.repeated_keys, current)
-  if is_new or has_changed or has_repeats {
-    @file.save_ledger(SavedLedger { name: @ledger_name(), contents: keys.encode() })
-  }
+  if is_new or has_changed or has_repeats { @file.save_ledger(@ledger_id(), keys.encode()) }
 
   keys
 }
 
-fn Run.ledger_name(self) -> Text { @journal.memory.ledger_name(@job.columns.target) }
+fn Run.ledger_id(self) -> LedgerId { @journal.memory.ledger_id(@job.columns.target) }
 
 // It's read for each update, since only the disk knows whether one that failed had taken effect.
 fn Run.load_ledger(self, key_column: Str) -> Ledger? {
-  contents = @file.read_ledger(@ledger_name())
-  if contents.is_empty() { return none }
+  contents = try @file.read_ledger(@ledger_id())
   saved = try decode_ledger(contents)
   if saved.key_column == key_column { saved } else { none }
 }
@@ -348,19 +346,18 @@ fn decode_ledger(contents: [u8]) -> Ledger? {
 }
 
 // The ledger that will be true once these fills are in the sheet, if there has to be one.
-fn Run.ledger_after(self, take keys: Ledger?, current: Sheet, fills: [Fill]) -> SavedLedger? {
-  name = @ledger_name()
+fn Run.ledger_after(self, take keys: Ledger?, current: Sheet, fills: [Fill]) -> NextLedger? {
+  id = @ledger_id()
   if edit keys is some(kept) {
     kept.note_fills(fills)
-    return SavedLedger { name, contents: kept.encode() }
+    return NextLedger { id, contents: kept.encode() }
   }
 
   // A later run with a key would take these fills for the client's, so every key is new again.
-  contents = @file.read_ledger(name)
-  if contents.is_empty() { return none }
-  var saved = decode_ledger(contents) else return SavedLedger { name, contents: [] }
+  contents = try @file.read_ledger(id)
+  var saved = decode_ledger(contents) else return NextLedger { id, contents: none }
   has_changed = saved.make_all_new(saved.known_keys(), current)
-  if has_changed { SavedLedger { name, contents: saved.encode() } } else { none }
+  if has_changed { NextLedger { id, contents: saved.encode() } } else { none }
 }
 
 fn Run.mention_repeated(edit self, key: Str) {

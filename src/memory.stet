@@ -1,5 +1,6 @@
 // What this run and earlier ones have saved, arranged for looking up by a row's contents.
 import json { Json }
+import ./ledger_id { LedgerId }
 import ./sheet { Inputs, Row }
 
 // An answer, with all that produced it and the column that it was meant for.
@@ -37,12 +38,14 @@ pub spec fn Entry.is_answer(self, command: [Text], inputs: [Text], value: Str) -
 
 // What's remembered of one column.
 type Column {
-  // The name of its ledger. That goes with it to a new heading, so a rename takes just one entry,
-  // which a crash can't leave half done.
-  ledger_name: Text,
+  // This goes with it to a new heading, so a rename takes just one entry, which a crash can't leave
+  // half done.
+  ledger_id: LedgerId,
   commands: Set<List<Text>> = Set(),  // those that were used for it
   typed: Set<(Inputs, Text)> = Set(),
 }
+
+fn Column.new(heading: Str) -> Column { Column { ledger_id: LedgerId.first_for(heading) } }
 
 // What's known to a run that fills `column` by running `command`.
 pub type Memory {
@@ -89,7 +92,7 @@ pub fn Memory.learn(edit self, entry: Entry) {
     }
     :used(use) => @learn_use(use.command, use.column)
     :typed(cell) => {
-      edit column = @columns.get_or_insert(cell.column, Column { ledger_name: cell.column })
+      edit column = @columns.get_or_insert_by(cell.column, () => Column.new(cell.column))
       column.typed.add((copy cell.inputs, as_resaved(cell.value)))
     }
     :gone(cell) => if edit @columns.get(cell.column) is some(column) {
@@ -100,7 +103,7 @@ pub fn Memory.learn(edit self, entry: Entry) {
 }
 
 fn Memory.learn_use(edit self, command: List<Text>, heading: Str) {
-  edit column = @columns.get_or_insert_by(heading, () => Column { ledger_name: heading })
+  edit column = @columns.get_or_insert_by(heading, () => Column.new(heading))
   if column.commands.add(command) and heading == @column and @values.get(command) is some(values) {
     @possibly_written.extend(values)
   }
@@ -110,8 +113,8 @@ fn Memory.learn_use(edit self, command: List<Text>, heading: Str) {
 // ever share a ledger, even if the old heading comes back.
 fn Memory.learn_renaming(edit self, renaming: Renaming) {
   Renaming { from, to } = renaming
-  moved = @columns.swap_remove(from) else Column { ledger_name: from }
-  unused = @columns.swap_remove(to) else Column { ledger_name: to }
+  moved = @columns.swap_remove(from) else Column.new(from)
+  unused = @columns.swap_remove(to) else Column.new(to)
   @columns[to] = moved
   @columns[from] = unused
 
@@ -134,8 +137,8 @@ pub fn Memory.remembers(self, heading: Str) -> Bool {
     and not (column.commands.is_empty() and column.typed.is_empty())
 }
 
-pub fn Memory.ledger_name(self, heading: Str) -> Text {
-  if @columns.get(heading) is some(column) { column.ledger_name } else { heading }
+pub fn Memory.ledger_id(self, heading: Str) -> LedgerId {
+  @columns.get(heading)?.ledger_id else LedgerId.first_for(heading)
 }
 
 // Whether the cell holds this command's answer for these inputs.

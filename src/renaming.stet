@@ -1,12 +1,13 @@
 // Tells a column that the client has renamed from a new one, and moves what's remembered of it.
 import ./journal { Journal }
+import ./ledger_id { LedgerId }
 import ./memory { Memory, Renaming }
 import ./sheet_file { SheetFile }
 
 // A remembered column whose heading is no longer in the header.
 type Gone =
   | heading(Text)
-  | ledger(id: Text)  // Earlier versions could save a column's keys and not its heading.
+  | ledger(LedgerId)  // Earlier versions could save a column's keys and not its heading.
 
 Gone is Shown {
   fn text(self) -> LogLine {
@@ -29,7 +30,7 @@ pub fn follow(header: [Text], file: SheetFile, edit journal: Journal) {
       Log.line("sheetfill: {gone} is gone, so {to} is taken for its new heading")
       match gone {
         :heading(from) => journal.save([:renamed(Renaming { from, to })])
-        :ledger(id) => file.name_ledger(id, journal.memory.ledger_name(to))
+        :ledger(id) => file.move_ledger(id, journal.memory.ledger_id(to))
       }
     }
     several => {
@@ -41,13 +42,14 @@ pub fn follow(header: [Text], file: SheetFile, edit journal: Journal) {
 }
 
 fn is_remembered(heading: Str, file: SheetFile, memory: Memory) -> Bool {
-  memory.remembers(heading) or not file.read_ledger(memory.ledger_name(heading)).is_empty()
+  memory.remembers(heading) or file.read_ledger(memory.ledger_id(heading)) is not none
 }
 
 fn gone_from(header: [Text], file: SheetFile, memory: Memory) -> List<Gone> {
   headings = memory.headings().sorted()
   named =
     headings.filter(heading => not header.has(heading) and is_remembered(heading, file, memory))
-  ids = file.other_ledger_ids((headings + header).map(heading => memory.ledger_name(heading)))
+  known = Set.of((headings + header).map(heading => memory.ledger_id(heading)))
+  ids = file.ledger_ids().filter(id => not known.has(id))
   named.map(heading => Gone.heading(heading)) + ids.map(id => Gone.ledger(id))
 }

@@ -11,12 +11,12 @@
 //
 // Whoever can save the sheet can also plant links beside it, at any moment. So files are named from
 // the sheet's open folder, whose calls follow no link, and not by their paths.
-import codec
 import file_details
 import io
-import sha256
 import system
 import unix { FileInfo }
+import ./digest { digest }
+import ./ledger_id { LedgerId }
 
 pub type SheetFile {
   given: Path,                     // the name that the user gave, which may be a link
@@ -35,8 +35,8 @@ pub Conflict is Shown {
   }
 }
 
-// The saved form of what's remembered about a column's keys. It's empty if nothing is.
-pub data SavedLedger { name: Text, contents: List<u8> }
+// What a ledger is to become if the sheet is replaced. With no contents, it's erased.
+pub data NextLedger { id: LedgerId, contents: List<u8>? }
 
 const spare_prefix = "spare-"
 const ledger_prefix = "keys-"
@@ -120,63 +120,68 @@ fn SheetFile.read_whole(self, name: Str) -> List<u8> {
   contents
 }
 
+// A ledger can only change along with the sheet by having a next one renamed over it. So an erased
+// ledger is an empty file, which the functions below treat as a missing one.
+const erased: [u8] = []
+
 // Call `recover` first, or this may be the ledger from before the last `replace`.
-pub fn SheetFile.read_ledger(self, name: Str) -> List<u8> {
+pub fn SheetFile.read_ledger(self, id: LedgerId) -> List<u8>? {
   claim never uses files except [files.read]
 
-  @parent.read(@ledger(digest(name))) catch io.Error { reason: :missing, .. } { [] }
+  contents = @parent.read(@ledger(id)) catch io.Error { reason: :missing, .. } { return none }
+  if contents == erased { none } else { contents }
 }
 
-pub fn SheetFile.save_ledger(self, saved: SavedLedger) {
-  claim never uses files except [io.Folder.save]
-  claim before io.Folder.save(_, path, _, _, _) { path == @ledger(digest(saved.name)) }
-
-  @parent.save(@ledger(digest(saved.name)), saved.contents)
-}
-
-// The ids of the ledgers that hold something, apart from those with these names.
-pub fn SheetFile.other_ledger_ids(self, names: [Text]) -> List<Text> {
+pub fn SheetFile.ledger_ids(self) -> List<LedgerId> {
   claim never uses files except [files.read]
 
-  known = Set.of(names.map(name => digest(name)))
   @folder.list().filter_map(entry => {
-    id = try entry.name.strip_prefix(ledger_prefix)
-    if entry.stat.size == 0 or known.has(id) { none } else { copy id }
+    if entry.stat.size == erased.size { none } else { id_after(ledger_prefix, entry.name) }
   })
 }
 
-pub fn SheetFile.name_ledger(self, id: Str, name: Str) {
+pub fn SheetFile.save_ledger(self, id: LedgerId, contents: [u8]) {
+  claim never uses files except [io.Folder.save]
+  claim before io.Folder.save(_, path, _, _, _) { path == @ledger(id) }
+
+  @parent.save(@ledger(id), contents)
+}
+
+pub fn SheetFile.move_ledger(self, from: LedgerId, to: LedgerId) {
   claim never uses files except [io.Folder.rename]
   claim before io.Folder.rename(_, source, target, _, _) {
-    source == @ledger(id) and target == @ledger(digest(name))
+    source == @ledger(from) and target == @ledger(to)
   }
 
-  @parent.rename(@ledger(id), @ledger(digest(name)))
+  @parent.rename(@ledger(from), @ledger(to))
 }
 
-// A ledger's name is a heading, which may hold anything, so its id is a digest of that.
-fn SheetFile.ledger(self, id: Str) -> Text { @in_folder("{ledger_prefix}{id}") }
+fn SheetFile.ledger(self, id: LedgerId) -> Text { @in_folder("{ledger_prefix}{id.text}") }
 
-fn SheetFile.next_ledger(self, id: Str) -> Text { @in_folder("{next_ledger_prefix}{id}") }
+fn SheetFile.next_ledger(self, id: LedgerId) -> Text { @in_folder("{next_ledger_prefix}{id.text}") }
 
-fn SheetFile.next_ledger_ids(self) -> List<Text> {
-  @folder.list_names().filter_map(name => copy try name.strip_prefix(next_ledger_prefix))
+fn SheetFile.next_ledger_ids(self) -> List<LedgerId> {
+  @folder.list_names().filter_map(name => id_after(next_ledger_prefix, name))
 }
 
-fn SheetFile.adopt_next_ledger(self, id: Str) {
+fn id_after(prefix: Str, file_name: Str) -> LedgerId? {
+  LedgerId { text: try file_name.strip_prefix(prefix) }
+}
+
+fn SheetFile.adopt_next_ledger(self, id: LedgerId) {
   // A power cut mustn't undo the sheet's change and keep the ledger's.
   io.sync_parent(@path)
   @parent.rename(@next_ledger(id), @ledger(id))
 }
 
 spec fn SheetFile.is_scratch(self, path: Str) -> Bool {
-  path == @draft() or any id: Text { path == @next_ledger(id) }
+  path == @draft() or any id: LedgerId { path == @next_ledger(id) }
 }
 
 // Puts `filled` in place of `original`, or fails with `changed` if the sheet no longer holds that.
 // `next` replaces its column's ledger, but only if the sheet is replaced.
 // Only one run at a time may call this or `recover`.
-pub fn SheetFile.replace(self, original: [u8], filled: [u8], next: SavedLedger? = none) {
+pub fn SheetFile.replace(self, original: [u8], filled: [u8], next: NextLedger? = none) {
   claim before io.Folder.remove(_, removed, _) {
     @is_scratch(removed) or @is_safe_to_remove(removed)
   }
@@ -191,9 +196,9 @@ pub fn SheetFile.replace(self, original: [u8], filled: [u8], next: SavedLedger? 
   }
 
   claim before io.Folder.save(_, path, data, _, durable) {
-    next is some(saved)
-      and path == @next_ledger(digest(saved.name))
-      and data == saved.contents
+    next is some(ledger)
+      and path == @next_ledger(ledger.id)
+      and data == (ledger.contents else [])
       and durable
   }
 
@@ -213,7 +218,7 @@ pub fn SheetFile.replace(self, original: [u8], filled: [u8], next: SavedLedger? 
 
   // A rename can't be undone, so the sheet has to have been compared.
   claim before io.Folder.rename(_, source, target, _, _) {
-    (any id: Text { source == @next_ledger(id) and target == @ledger(id) })
+    (any id: LedgerId { source == @next_ledger(id) and target == @ledger(id) })
       or (last SheetFile.read_whole(_, @name) returned seen and seen == original)
   }
 
@@ -228,14 +233,12 @@ pub fn SheetFile.replace(self, original: [u8], filled: [u8], next: SavedLedger? 
     fail e
   }
 
-  if next is some(saved) { @adopt_next_ledger(digest(saved.name)) }
+  if next is some(ledger) { @adopt_next_ledger(ledger.id) }
 }
 
 // The digests of a sheet before and after it was filled. They're in the spare file's name, so that
 // even after a crash, any other contents are known to be the client's.
 type Versions { original: Text, filled: Text }
-
-fn digest(contents: [u8]) -> Text { codec.hex(sha256.sha256(contents)[..16]) }
 
 // Returns none for a link, and for a file that's missing, being written or denied.
 fn SheetFile.digest_of(self, name: Str) -> Text? {
@@ -270,7 +273,7 @@ spec fn SheetFile.is_safe_to_remove(self, spare: Str) -> Bool {
     }
 }
 
-fn SheetFile.swap_in(self, versions: Versions, original: [u8], filled: [u8], next: SavedLedger?) {
+fn SheetFile.swap_in(self, versions: Versions, original: [u8], filled: [u8], next: NextLedger?) {
   claim before io.Folder.remove(_, removed, _) { is_one_of(removed, versions) }
 
   // Both files are on the disk before they trade places. If a power cut could damage either, what
@@ -284,8 +287,8 @@ fn SheetFile.swap_in(self, versions: Versions, original: [u8], filled: [u8], nex
   spare = @spare(versions)
   @parent.stage(@name, filled, at: @draft())
   @parent.rename_new(@draft(), spare)
-  if next is some(saved) {
-    @parent.save(@next_ledger(digest(saved.name)), saved.contents)
+  if next is some(ledger) {
+    @parent.save(@next_ledger(ledger.id), ledger.contents else erased)
   }
 
   @parent.sync(@name)  // Most editors don't.

@@ -310,13 +310,14 @@ test "a link that took the sheet's place in the instant of the swap is set aside
   expect_only("new")
 }
 
-fn ledger_of(text: Str) -> SavedLedger { SavedLedger { name: "cost", contents: text.bytes } }
+fn cost() -> LedgerId { LedgerId.first_for("cost") }
+fn ledger_of(text: Str) -> NextLedger { NextLedger { id: cost(), contents: text.bytes } }
 
 // Each ledger holds the same word as the sheet that it's true of.
 fn sheet_with_ledger() -> SheetFile {
   Fs.supports_swaps = each(true, false)
   file = sheet_holding("old")
-  file.save_ledger(ledger_of("old"))
+  file.save_ledger(cost(), "old")
   file
 }
 
@@ -339,15 +340,22 @@ fn expect_ledger_to_match(file: SheetFile, may_save_next: Bool) {
     file.recover()
   }
 
-  expect file.read_ledger("cost") == (if was_replaced { "new" } else { "old" }).bytes
+  expect file.read_ledger(cost()) == (if was_replaced { "new" } else { "old" }).bytes
   expect file.next_ledger_ids().is_empty()
 }
 
 test "each column has its own ledger, whatever its heading" {
   file = sheet_with_ledger()
-  file.replace("old", "new", SavedLedger { name: "../a/b", contents: "new".bytes })
-  expect ["cost", "../a/b", ""].map(column => file.read_ledger(column).utf8_lossy())
-    == ["old", "new", ""]
+  ids = ["cost", "../a/b", ""].map(heading => LedgerId.first_for(heading))
+  file.replace("old", "new", NextLedger { id: ids[1], contents: "new".bytes })
+  expect ids.map(id => file.read_ledger(id).map(held => held.utf8_lossy())) == ["old", "new", none]
+}
+
+test "an erased ledger is neither read nor listed" {
+  file = sheet_with_ledger()
+  expect file.ledger_ids() == [cost()]
+  file.replace("old", "new", NextLedger { id: cost(), contents: none })
+  expect file.read_ledger(cost()) is none and file.ledger_ids().is_empty()
 }
 
 test "a ledger changes if and only if its sheet does, whenever the power is cut" {
@@ -386,5 +394,5 @@ test "after a conflict, the answers that may have reached the client are in the 
   }
 
   file.recover()
-  expect file.read_ledger("cost") == "new".bytes
+  expect file.read_ledger(cost()) == "new".bytes
 }
