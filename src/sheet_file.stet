@@ -9,8 +9,10 @@
 // and before the swap. If the swap didn't happen or was undone, that ledger is removed before the
 // spare is. One that outlasts its spare is therefore true of the sheet, and is adopted.
 //
-// Whoever can save the sheet can also plant links beside it, at any moment. So files are named from
-// the sheet's open folder, whose calls follow no link, and not by their paths.
+// Whoever can save the sheet can also plant links beside it, at any moment. So every file that's
+// read, written, renamed or removed here is named from the sheet's open folder, whose calls follow
+// no link. Paths are only used where no file can be harmed: to find the sheet and make SHEET.fill,
+// to see where their names lead now, to ask for access, and to list or sync the sheet's folder.
 import file_details
 import io
 import system
@@ -19,11 +21,14 @@ import ./digest { digest }
 import ./ledger_id { LedgerId }
 
 pub type SheetFile {
-  given: Path,                     // the name that the user gave, which may be a link
-  path: Path,                      // the file that it led to when the run began
-  parent: io.Folder,               // the folder that holds that file
-  name: Text,                      // the file's name in `parent`
-  pub readonly folder: io.Folder,  // beside that file, with all that this program keeps for it
+  given: Path,        // the name that the user gave, which may be a link
+  path: Path,         // the file that it led to when the run began
+  parent: io.Folder,  // the folder that holds that file
+  name: Text,         // the file's name in `parent`
+
+  // SHEET.fill as it was when the run began, even if it has been moved since. The journal and its
+  // lock are in it. Here it's only listed and checked, and its files are reached by `own_file`.
+  pub readonly folder: io.Folder,
 }
 
 // The client saved two versions, and neither is known to include the other.
@@ -65,8 +70,10 @@ pub fn SheetFile.open(given: Path) -> SheetFile {
 
 fn parent_of(path: Path) -> Path { path.parent() else "." }
 
-// The name in `parent` of a file that's in `folder`.
-fn SheetFile.in_folder(self, name: Str) -> Text { "{@name}.fill/{name}" }
+// The name in `parent` of a file in SHEET.fill. A swap needs both of its names to start from one
+// folder. And a call by this name looks SHEET.fill up afresh, so nothing is written in a folder
+// that has been moved away, or through a link that has taken its place.
+fn SheetFile.own_file(self, name: Str) -> Text { "{@name}.fill/{name}" }
 
 // Fails with `busy` or `changed` if the client is in the middle of a save.
 pub fn SheetFile.read(self) -> List<u8> {
@@ -94,6 +101,9 @@ pub fn SheetFile.check_folder(self) {
 fn is_same_file(first: system.Stat?, second: system.Stat?) -> Bool {
   first is some(one) and second is some(other) and one.is_same_file(other)
 }
+
+// This does nothing in a folder that can't be read, such as a drop folder.
+fn SheetFile.sync_sheet_name(self) { io.sync_parent(@path) }
 
 // A sheet that can't be read isn't known to hold anything.
 pub fn SheetFile.is_known_to_hold(self, contents: [u8]) -> Bool {
@@ -156,9 +166,9 @@ pub fn SheetFile.move_ledger(self, from: LedgerId, to: LedgerId) {
   @parent.rename(@ledger(from), @ledger(to))
 }
 
-fn SheetFile.ledger(self, id: LedgerId) -> Text { @in_folder("{ledger_prefix}{id.text}") }
+fn SheetFile.ledger(self, id: LedgerId) -> Text { @own_file("{ledger_prefix}{id.text}") }
 
-fn SheetFile.next_ledger(self, id: LedgerId) -> Text { @in_folder("{next_ledger_prefix}{id.text}") }
+fn SheetFile.next_ledger(self, id: LedgerId) -> Text { @own_file("{next_ledger_prefix}{id.text}") }
 
 fn SheetFile.next_ledger_ids(self) -> List<LedgerId> {
   @folder.list_names().filter_map(name => id_after(next_ledger_prefix, name))
@@ -170,7 +180,7 @@ fn id_after(prefix: Str, file_name: Str) -> LedgerId? {
 
 fn SheetFile.adopt_next_ledger(self, id: LedgerId) {
   // A power cut mustn't undo the sheet's change and keep the ledger's.
-  io.sync_parent(@path)
+  @sync_sheet_name()
   @parent.rename(@next_ledger(id), @ledger(id))
 }
 
@@ -252,10 +262,10 @@ fn SheetFile.digest_of(self, name: Str) -> Text? {
   digest(contents)
 }
 
-fn SheetFile.draft(self) -> Text { @in_folder("draft") }
+fn SheetFile.draft(self) -> Text { @own_file("draft") }
 
 fn SheetFile.spare(self, versions: Versions) -> Text {
-  @in_folder("{spare_prefix}{versions.original}-{versions.filled}")
+  @own_file("{spare_prefix}{versions.original}-{versions.filled}")
 }
 
 // When the file was last read, it held nothing new of the client's.
@@ -358,13 +368,13 @@ fn SheetFile.settle(self, versions: Versions) {
 
 fn SheetFile.discard(self, spare: Str) {
   // The swap may not be on the disk yet, and it has to get there before the removal does.
-  io.sync_parent(@path)
+  @sync_sheet_name()
   @parent.remove(spare)
 }
 
 // The spare holds the filled sheet, so none of its answers has been written after all.
 fn SheetFile.abandon(self, spare: Str) {
-  io.sync_parent(@path)
+  @sync_sheet_name()
   for id in @next_ledger_ids() { @parent.remove(@next_ledger(id)) }
   @parent.remove(spare)
 }
