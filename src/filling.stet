@@ -4,11 +4,11 @@ import tasks
 import ./command
 import ./journal { Journal }
 import ./ledger { Ledger }
-import ./ledger_id { LedgerId }
 import ./matching
 import ./memory { Answer, Entry, Memory, Use }
 import ./renaming
 import ./report { Report }
+import ./saved_keys
 import ./sheet { Columns, Fill, Inputs, Row, Sheet }
 import ./sheet_file { Conflict, NextLedger, SheetFile }
 
@@ -247,7 +247,7 @@ fn Run.try_to_update_sheet(edit self) {
   claim before matching.fills(rows, _) {
     (every row in rows { row.owner is :unknown })
       or (old @job.columns.key is not none
-        and last Run.follow_keys(_, followed, _) returned _
+        and last saved_keys.follow(_, followed, _, _) returned _
         and followed.rows == rows)
   }
 
@@ -275,7 +275,9 @@ fn Run.try_to_update_sheet(edit self) {
   var current = Sheet.parse(original, @job.columns)
   @note_column(current.header)
   if current.repeated_keys.first() is some(key) { @mention_repeated(key) }
-  keys = @job.columns.key.map(key_column => @follow_keys(edit current, key_column))
+  keys = @job.columns.key.map(
+    key_column => saved_keys.follow(key_column, edit current, @file, @journal.memory)
+  )
   typed = matching.newly_typed(current.rows, @journal.memory)
   gone = @journal.memory.gone_from(current.rows)
   news = typed.map(cell => Entry.typed(cell)) + gone.map(cell => Entry.gone(cell))
@@ -309,55 +311,12 @@ fn Run.note_column(edit self, header: [Text]) {
   @journal.save([:used(Use { command: @job.command, column: @job.columns.target })])
 }
 
-// Marks each row with whose its cell is, and saves what has changed. That's worth keeping even if
-// the sheet can't then be replaced.
-fn Run.follow_keys(self, edit current: Sheet, key_column: Str) -> Ledger {
-  claim if succeeds {
-    last Run.load_ledger returned loaded and every row in current.rows {
-      (row.owner is :ours) == (loaded else Ledger.new(key_column)).is_ours(row, @journal.memory)
-    }
-  }
-
-  saved = @load_ledger(key_column)
-  is_new = saved is none
-  var keys = saved else Ledger.new(key_column)
-  current.set_owners(current.rows.map(row => keys.owner_of(row, @journal.memory)))
-  has_changed = keys.note_rows(current.rows)
-  has_repeats = keys.make_all_new(current.repeated_keys, current)
-  if is_new or has_changed or has_repeats { @file.save_ledger(@ledger_id(), keys.encode()) }
-
-  keys
-}
-
-fn Run.ledger_id(self) -> LedgerId { @journal.memory.ledger_id(@job.columns.target) }
-
-// It's read for each update, since only the disk knows whether one that failed had taken effect.
-fn Run.load_ledger(self, key_column: Str) -> Ledger? {
-  contents = try @file.read_ledger(@ledger_id())
-  saved = try decode_ledger(contents)
-  if saved.key_column == key_column { saved } else { none }
-}
-
-fn decode_ledger(contents: [u8]) -> Ledger? {
-  Ledger.decode(contents) catch :damaged {
-    Log.line("sheetfill: the saved keys are damaged, so every key is new again")
-    return none
-  }
-}
-
-// The ledger that will be true once these fills are in the sheet, if there has to be one.
+// The ledger that will be true once these fills are in the sheet, if it has to change.
 fn Run.ledger_after(self, take keys: Ledger?, current: Sheet, fills: [Fill]) -> NextLedger? {
-  id = @ledger_id()
-  if edit keys is some(kept) {
-    kept.note_fills(fills)
-    return NextLedger { id, contents: kept.encode() }
+  match take keys {
+    some(followed) => saved_keys.after_keyed_fills(followed, fills, @journal.memory)
+    none => saved_keys.after_keyless_fills(current, @file, @journal.memory)
   }
-
-  // A later run with a key would take these fills for the client's, so every key is new again.
-  contents = try @file.read_ledger(id)
-  var saved = decode_ledger(contents) else return NextLedger { id, contents: none }
-  has_changed = saved.make_all_new(saved.known_keys(), current)
-  if has_changed { NextLedger { id, contents: saved.encode() } } else { none }
 }
 
 fn Run.mention_repeated(edit self, key: Str) {

@@ -1,7 +1,7 @@
 // What is remembered of keys, and what happens when they are repeated or become new again.
 import server/scenarios { CommandResult, main_host, read_file, wait, write_file }
 import ../main { with_rows }
-import ./support/calls { Call, Crash, by_weight, by_zip, cause, keyed, keyed_by_weight }
+import ./support/calls { Call, Crash, by_weight, by_zip, cause, keyed, keyed_by_weight, usual }
 import ./support/commands { Notebook, Witness }
 import ./support/sheets { expect_rows, save_rows }
 import ./support/wording { lines, mention_of_repeated, outdated }
@@ -29,18 +29,32 @@ test "a run that finds nothing changed leaves the saved files as they are" with 
   })
 }
 
+const mention_of_damage = "sheetfill: the saved keys are damaged, so every key is new again\n"
+
+fn damage_keys() {
+  for (name, held) in saved_files() {
+    if name.contains("/keys-") { write_file(name, held[..held.size - 1]) }
+  }
+}
+
 test "damaged keys are reported once, and are all new again" with scenarios {
   with_rows("a,1,", () => {
     expect keyed.run().exit_code == 0
-    for (name, held) in saved_files() {
-      if name.contains("/keys-") { write_file(name, held[..held.size - 1]) }
-    }
-
+    damage_keys()
     save_rows("a,2,a/1")
     stdout = lines([outdated(2, "a/1"), "0 filled, 1 outdated, 0 failed"])
-    stderr = "sheetfill: the saved keys are damaged, so every key is new again\n"
-    expect keyed.run() == CommandResult { exit_code: 1, stdout, stderr }
+    expect keyed.run() == CommandResult { exit_code: 1, stdout, stderr: mention_of_damage }
     expect keyed.run() == CommandResult { exit_code: 1, stdout }
+  })
+}
+
+test "a fill without a key reports damaged keys once too" with scenarios {
+  with_rows("a,1,", () => {
+    expect keyed.run().exit_code == 0
+    damage_keys()
+    save_rows("a,1,a/1 b,2,")
+    expect usual.run().stderr == mention_of_damage
+    expect keyed.run() == CommandResult { stdout: "0 filled, 0 outdated, 0 failed\n" }
   })
 }
 

@@ -1,6 +1,5 @@
 // Links that are planted in SHEET.fill or in its place, and a folder that is moved away.
 import codec
-import csv
 import file_details
 import io
 import sha256
