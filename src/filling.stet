@@ -30,7 +30,7 @@ type Run {
   filled_count: Int = 0,
   refreshed_count: Int = 0,
   repeated_key: Text? = none,  // the last that was mentioned
-  has_followed_renaming: Bool = false,
+  has_looked_for_rename: Bool = false,
 }
   claim @journal.memory.command == @job.command
 
@@ -270,19 +270,19 @@ fn Run.try_to_update_sheet(edit self) {
     every entry in entries { entry is not :answer(_) }
   }
 
+  // Read the sheet as it now stands.
   @file.recover()
   original = @file.read()
   var current = Sheet.parse(original, @job.columns)
-  @note_column(current.header)
-  if current.repeated_keys.first() is some(key) { @mention_repeated(key) }
-  keys = @job.columns.key.map(
-    key_column => saved_keys.follow(key_column, edit current, @file, @journal.memory)
-  )
-  typed = matching.newly_typed(current.rows, @journal.memory)
-  gone = @journal.memory.gone_from(current.rows)
-  news = typed.map(cell => Entry.typed(cell)) + gone.map(cell => Entry.gone(cell))
-  if not news.is_empty() { @journal.save(news) }
 
+  // Remember what it shows. A rename comes first, since the rest is saved under the new heading.
+  @look_for_rename_once(current.header)
+  @remember_command()
+  @mention_repeated_key(current)
+  keys = @follow_keys(edit current)
+  @remember_typing(current.rows)
+
+  // Write in the saved answers, and report them.
   fills = matching.fills(current.rows, @journal.memory)
   if not fills.is_empty() {
     filled = current.text_with(fills)
@@ -298,17 +298,41 @@ fn Run.try_to_update_sheet(edit self) {
   @rows = current.rows
 }
 
-// Follows a rename, and then saves that this command is used for this column.
-fn Run.note_column(edit self, header: [Text]) {
+fn Run.look_for_rename_once(edit self, header: [Text]) {
   claim identical(@journal.memory.answers, old @journal.memory.answers)
 
-  if not @has_followed_renaming { renaming.follow(header, @file, edit @journal) }
-  @has_followed_renaming = true
+  if not @has_looked_for_rename { renaming.follow(header, @file, edit @journal) }
+  @has_looked_for_rename = true
+}
 
-  // An answer only names the column that it was calculated for, and a ledger names none.
-  if @journal.memory.was_used(@job.command) { return }
-  if @journal.memory.answers.is_empty() and @job.columns.key is none { return }
-  @journal.save([:used(Use { command: @job.command, column: @job.columns.target })])
+// Saves that this command is used for this column, once it has answers or a ledger to tie to it.
+// An answer only names the column that it was calculated for, and a ledger names none.
+fn Run.remember_command(edit self) {
+  claim identical(@journal.memory.answers, old @journal.memory.answers)
+
+  has_something_to_tie = not @journal.memory.answers.is_empty() or @job.columns.key is not none
+  if has_something_to_tie and not @journal.memory.was_used(@job.command) {
+    @journal.save([:used(Use { command: @job.command, column: @job.columns.target })])
+  }
+}
+
+fn Run.mention_repeated_key(edit self, current: Sheet) {
+  key = current.repeated_keys.first() else return
+  if @repeated_key == key { return }
+  Log.line("sheetfill: the key {key} is repeated, so its rows are handled as if they had none")
+  @repeated_key = key
+}
+
+// Marks each row with whose its cell is. A run without a key has no ledger, and marks none.
+fn Run.follow_keys(self, edit current: Sheet) -> Ledger? {
+  saved_keys.follow(try @job.columns.key, edit current, @file, @journal.memory)
+}
+
+fn Run.remember_typing(edit self, rows: [Row]) {
+  typed = matching.newly_typed(rows, @journal.memory)
+  gone = @journal.memory.gone_from(rows)
+  news = typed.map(cell => Entry.typed(cell)) + gone.map(cell => Entry.gone(cell))
+  if not news.is_empty() { @journal.save(news) }
 }
 
 // The ledger that will be true once these fills are in the sheet, if it has to change.
@@ -317,12 +341,6 @@ fn Run.ledger_after(self, take keys: Ledger?, current: Sheet, fills: [Fill]) -> 
     some(followed) => saved_keys.after_keyed_fills(followed, fills, @journal.memory)
     none => saved_keys.after_keyless_fills(current, @file, @journal.memory)
   }
-}
-
-fn Run.mention_repeated(edit self, key: Str) {
-  if @repeated_key == key { return }
-  Log.line("sheetfill: the key {key} is repeated, so its rows are handled as if they had none")
-  @repeated_key = key
 }
 
 spec fn printed_for(fills: [Fill]) -> [u8] {
