@@ -143,22 +143,30 @@ pub fn Sheet.parse(bytes: [u8], columns: Columns) -> Sheet {
     }
 
     cells = reader.row
-    has_extra_cells = cells.size > header.size
+    has_extra_cells = is_too_long(cells, header)
     is_match = has_values(cells, only)
     prove is_match == is_chosen(grid(bytes)[rows.size + 1], grid(bytes)[0], columns.only)
-    key = key_column.map(column => cell_at(cells, column))
     rows.push(Row {
       number: reader.row_number,
       inputs: inputs.map(column => cell_at(cells, column)),
       cell: cell_at(cells, target),
       has_extra_cells,
       is_skipped: not has_extra_cells and not is_match,
-      key: if has_extra_cells or key == "" { none } else { key },
+      key: if key_column is some(column) { key_in(cells, column, header) } else { none },
     })
   }
 
   repeated_keys = drop_repeated_keys(edit rows)
   Sheet { text, header, target, rows, repeated_keys }
+}
+
+fn is_too_long(cells: [Text], header: [Text]) -> Bool { cells.size > header.size }
+
+// The key that a row has in this column, whether or not other rows share it. An empty cell isn't a
+// key, and nor is one that may be in the wrong column.
+fn key_in(cells: [Text], column: Size, header: [Text]) -> Str? {
+  key = try cells.get(column)
+  if key == "" or is_too_long(cells, header) { none } else { key }
 }
 
 // Takes each key that several rows share from all of them, and returns those keys.
@@ -186,6 +194,9 @@ fn find_repeated_keys(rows: [Row]) -> Set<Text> {
 
 // The cells to fill in the rows that have each of these keys under that heading. No row has a key
 // unless the heading is there just once.
+//
+// This reads the text again, because `rows` can't tell. A repeated key has been taken off its rows,
+// and a run without a key only learns from the ledger which heading the keys were under.
 pub fn Sheet.cells_by_key(self, heading: Str, keys: [Text]) -> Map<Text, List<Text>> {
   var found = Map.of(keys, key => (copy key, List<Text>()))
   if found.is_empty() { return found }
@@ -194,10 +205,8 @@ pub fn Sheet.cells_by_key(self, heading: Str, keys: [Text]) -> Map<Text, List<Te
   var reader = csv.reader(@text, ',')
   _ = next_row(edit reader)  // the header
   while next_row(edit reader) {
-    if reader.row.size <= @header.size
-        and edit found.get(cell_at(reader.row, column)) is some(cells) {
-      cells.push(cell_at(reader.row, @target))
-    }
+    key = key_in(reader.row, column, @header) else continue
+    if edit found.get(key) is some(cells) { cells.push(cell_at(reader.row, @target)) }
   }
 
   found
