@@ -10,11 +10,15 @@ pub type Ledger {
   pub readonly key_column: Text,
   histories: Map<Text, History> = Map(),
 
-  // The cells that were the client's when their key became new, for as long as they stay under it.
-  clients_cells: Map<Text, List<Text>> = Map(),
+  // The cells that were the client's when their key became new. They can't become ours for as long
+  // as they stay under it. The client's other cells are in `histories`.
+  protected_cells: Map<Text, List<Text>> = Map(),
 }
 
-pub Ledger is Bytes { is_saved = true }
+pub Ledger is Bytes {
+  is_saved = true
+  protected_cells as "clients_cells"
+}
 
 data History {
   cell: Text,  // as a run last saw or wrote it
@@ -61,8 +65,8 @@ spec fn Ledger.is_in_doubt(self, key: Text, cell: Text) -> Bool {
     and any answer in history.former_answers { is_same_value(answer, cell) }
 }
 
-fn Ledger.was_clients(self, key: Str, cell: Str) -> Bool {
-  @clients_cells.get(key) is some(cells) and has_value(cells, cell)
+fn Ledger.is_protected(self, key: Str, cell: Str) -> Bool {
+  @protected_cells.get(key) is some(cells) and has_value(cells, cell)
 }
 
 fn has_value(cells: [Text], value: Str) -> Bool { cells.any(cell => is_same_value(cell, value)) }
@@ -71,7 +75,7 @@ pub spec fn Ledger.is_ours(self, row: Row, memory: Memory) -> Bool {
   key = row.key else return false
   looks_like_ours = memory.is_answer_for(row.inputs, row.cell)
     and not memory.was_typed(row.inputs, row.cell)
-    and not (@clients_cells.get(key) is some(cells)
+    and not (@protected_cells.get(key) is some(cells)
       and any cell in cells { is_same_value(cell, row.cell) })
   row.cell != ""
     and (@is_still_ours(key, row.cell) or (@is_in_doubt(key, row.cell) and looks_like_ours))
@@ -103,7 +107,7 @@ pub fn Ledger.owner_of(self, row: Row, memory: Memory) -> Owner {
 fn Ledger.likely_owner(self, key: Str, row: Row, memory: Memory) -> Owner {
   match matching.judge_by_contents(row, memory) {
     :typed => :client
-    :current if not memory.was_typed(row.inputs, row.cell) and not @was_clients(key, row.cell) =>
+    :current if not memory.was_typed(row.inputs, row.cell) and not @is_protected(key, row.cell) =>
       :ours
     else => :unknown
   }
@@ -115,17 +119,20 @@ pub fn Ledger.note_rows(edit self, rows: [Row]) -> Bool {
   for row in rows {
     key = row.key else continue
     if @note(key, row.cell, row.owner) { has_changed = true }
-    if @clients_cells.has(key) and @drop_changed_cells(key, [row.cell]) { has_changed = true }
+    if @protected_cells.has(key) and @drop_changed_cells(key, [row.cell]) { has_changed = true }
   }
 
   has_changed
 }
 
-pub fn Ledger.known_keys(self) -> List<Text> { @histories.keys() + @clients_cells.keys() }
+// Returns whether anything had changed.
+pub fn Ledger.make_every_key_new(edit self, current: Sheet) -> Bool {
+  @make_keys_new(@histories.keys() + @protected_cells.keys(), current)
+}
 
 // Returns whether anything had changed.
-pub fn Ledger.make_all_new(edit self, keys: [Text], current: Sheet) -> Bool {
-  known = keys.filter(key => @histories.has(key) or @clients_cells.has(key))
+pub fn Ledger.make_keys_new(edit self, keys: [Text], current: Sheet) -> Bool {
+  known = keys.filter(key => @histories.has(key) or @protected_cells.has(key))
   var has_changed = false
   for key, cells in current.cells_by_key(@key_column, known) {
     if @make_new(key, cells) { has_changed = true }
@@ -141,14 +148,14 @@ fn Ledger.make_new(edit self, key: Str, cells: [Text]) -> Bool {
 
   // A cell of the client's stays so while a row keeps it, or no row has the key.
   claim if (old @histories).get(key) is some(history) and history.owner is :client {
-    if cells.is_empty() or has_value(cells, history.cell) { @was_clients(key, history.cell) }
+    if cells.is_empty() or has_value(cells, history.cell) { @is_protected(key, history.cell) }
   }
 
   has_dropped = @drop_changed_cells(key, cells)
   history = @histories.swap_remove(key) else return has_dropped
   clients = history.clients_among(cells)
   if not clients.is_empty() {
-    edit kept = @clients_cells.get_or_insert(key, [])
+    edit kept = @protected_cells.get_or_insert(key, [])
     kept = Set.of(kept + clients).keys()
   }
 
@@ -164,15 +171,15 @@ fn History.clients_among(self, cells: [Text]) -> List<Text> {
   cells.filter(cell => cell != "" and not has_value(@former_answers, cell))
 }
 
-// Returns whether a cell that was the client's is no longer among those under its key.
+// Returns whether a protected cell is no longer among those under its key.
 fn Ledger.drop_changed_cells(edit self, key: Str, cells: [Text]) -> Bool {
   if cells.is_empty() { return false }  // The client may bring the row back.
-  edit kept = @clients_cells.get(key) else return false
+  edit kept = @protected_cells.get(key) else return false
   size = kept.size
   values = Set.of(cells.map(cell => as_resaved(cell)))  // Every row may have this key.
   kept.retain(cell => values.has(as_resaved(cell)))
   has_dropped = kept.size < size
-  if kept.is_empty() { _ = @clients_cells.swap_remove(key) }
+  if kept.is_empty() { _ = @protected_cells.swap_remove(key) }
   has_dropped
 }
 

@@ -42,7 +42,7 @@ pub fn follow(key_column: Str, edit current: Sheet, file: SheetFile, memory: Mem
   var keys = saved else Ledger.new(key_column)
   current.set_owners(current.rows.map(row => keys.owner_of(row, memory)))
   has_changed = keys.note_rows(current.rows)
-  has_repeats = keys.make_all_new(current.repeated_keys, current)
+  has_repeats = keys.make_keys_new(current.repeated_keys, current)
   if is_new or has_changed or has_repeats { file.save_ledger(id, keys.encode()) }
   keys
 }
@@ -62,7 +62,7 @@ pub fn after_keyless_fills(current: Sheet, file: SheetFile, memory: Memory) -> N
     :damaged => NextLedger { id, contents: none }
     :intact(saved) => {
       var keys = saved
-      has_changed = keys.make_all_new(keys.known_keys(), current)
+      has_changed = keys.make_every_key_new(current)
       if has_changed { NextLedger { id, contents: keys.encode() } } else { none }
     }
   }
