@@ -1,3 +1,4 @@
+import codec
 import ./memory { Answer, TypedCell }
 
 // The command gives 4.50 for a, and 8.50 for b.
@@ -106,6 +107,15 @@ test "a ledger reads back, unless it's cut short or any byte is damaged" {
   expect Ledger.decode(saved[..at]) fails Problem.damaged
   saved[at] ^= 1
   expect Ledger.decode(saved) fails Problem.damaged
+}
+
+test "a ledger that an earlier build saved reads and writes the same" {
+  hex = "a22bd1dc839a0a2b0bab9d42696462424131837a61b3b969f4614134c040c3413862424232614466726565"
+  saved = codec.from_hex(hex) else panic("it's all hex digits")
+  ledger = Ledger.decode(saved)
+  expect ledger.histories.get("A1") == History { cell: "8", owner: :ours, former_answers: ["4"] }
+  expect ledger.is_protected("B2", "free")
+  expect ledger.encode() == saved
 }
 
 test "a ledger from a newer version isn't taken for a damaged one" {
