@@ -1,4 +1,4 @@
-import ./memory { Answer, Entry, Use }
+import ./memory { Answer, Entry, Renaming, Use }
 
 fn answer(inputs: Inputs, value: Str, command: Str = "quote", column: Str = "cost") -> Answer {
   Answer { command: [command], inputs, column, value }
@@ -48,10 +48,20 @@ test "once a command has been used for this column, all of its answers are outda
   expect status(row(["a"], each("5.5", "6")), known) == :outdated
 }
 
-test "answers outlast a new name for their column" {
+test "a command's answers are used, and can be outdated, whichever column they were for" {
   known = knowing([answer(["a"], "5", column: "price")])
   expect status(row(["a"]), known) == :fillable("5")
   expect status(row(["b"], "5"), known) == :outdated
+}
+
+test "answers and typed cells outlast a new name for their column" {
+  var known = knowing([answer(["a"], "5", "old", column: "price")])
+  known.learn(:typed(TypedCell { column: "price", inputs: ["c"], value: "5" }))
+  expect status(row(["b"], "5"), known) == :typed
+
+  known.learn(:renamed(Renaming { from: "price", to: "cost" }))
+  expect status(row(["b"], "5"), known) == :outdated
+  expect status(row(["c"], "5"), known) == :typed
 }
 
 test "a cell that isn't empty is current, outdated or the client's" {
