@@ -47,14 +47,20 @@ type Column {
 
 fn Column.new(heading: Str) -> Column { Column { ledger_id: LedgerId.first_for(heading) } }
 
+// What one command has answered, as a spreadsheet would save it.
+type Values {
+  all: List<Text> = [],
+  counted: Size = 0,  // This many of the first are in `Memory.possibly_written`.
+}
+
 // What's known to a run that fills `column` by running `command`.
 pub type Memory {
   pub readonly command: List<Text>,
   pub readonly column: Text,
   pub readonly answers: Map<Inputs, Text> = Map(),  // only those of this command
-  values: Map<List<Text>, List<Text>> = Map(),  // what each command has answered
-  columns: Map<Text, Column> = Map(),  // by heading
-  possibly_written: Set<Text> = Set(),  // the values of this command, and of this column's others
+  values: Map<List<Text>, Values> = Map(),          // by command
+  columns: Map<Text, Column> = Map(),               // by heading
+  possibly_written: Set<Text> = Set(),              // See `update_possibly_written`.
 }
 
 pub fn Memory.new(take command: List<Text>, take column: Text) -> Memory {
@@ -80,21 +86,15 @@ pub fn Memory.learn(edit self, entry: Entry) {
 
   match entry {
     :answer(answer) => {
-      is_same_command = answer.command == @command
-      if is_same_command and not @answers.has(answer.inputs) {
+      if answer.command == @command and not @answers.has(answer.inputs) {
         @answers[answer.inputs] = answer.value
       }
 
+      @values.get_or_insert(answer.command, Values {}).all.push(as_resaved(answer.value))
       @learn_use(answer.command, answer.column)
-      value = as_resaved(answer.value)
-      if is_same_command or @was_used(answer.command) { @possibly_written.add(value) }
-      @values.get_or_insert(answer.command, []).push(value)
     }
     :used(use) => @learn_use(use.command, use.column)
-    :typed(cell) => {
-      edit column = @columns.get_or_insert_by(cell.column, () => Column.new(cell.column))
-      column.typed.add((copy cell.inputs, as_resaved(cell.value)))
-    }
+    :typed(cell) => @column_under(cell.column).typed.add((copy cell.inputs, as_resaved(cell.value)))
     :gone(cell) => if edit @columns.get(cell.column) is some(column) {
       _ = column.typed.swap_remove((copy cell.inputs, as_resaved(cell.value)))
     }
@@ -102,26 +102,41 @@ pub fn Memory.learn(edit self, entry: Entry) {
   }
 }
 
+// A heading that no entry has named yet gets a blank column.
+fn Memory.column_under(edit self, heading: Str) -> edit Column {
+  @columns.get_or_insert_by(heading, () => Column.new(heading))
+}
+
 fn Memory.learn_use(edit self, command: List<Text>, heading: Str) {
-  edit column = @columns.get_or_insert_by(heading, () => Column.new(heading))
-  if column.commands.add(command) and heading == @column and @values.get(command) is some(values) {
-    @possibly_written.extend(values)
-  }
+  @column_under(heading).commands.add(command)
+  @update_possibly_written(command)
 }
 
 // Nothing is remembered under the new heading, so the two trade places. That way no two columns
 // ever share a ledger, even if the old heading comes back.
 fn Memory.learn_renaming(edit self, renaming: Renaming) {
-  Renaming { from, to } = renaming
-  moved = @columns.swap_remove(from) else Column.new(from)
-  unused = @columns.swap_remove(to) else Column.new(to)
-  @columns[to] = moved
-  @columns[from] = unused
+  moved = @take_column(renaming.from)
+  unused = @take_column(renaming.to)
+  @columns[renaming.to] = moved
+  @columns[renaming.from] = unused
 
+  // The column to fill may have other commands now, so its values are counted afresh.
   @possibly_written = Set()
-  for command, values in @values {
-    if command == @command or @was_used(command) { @possibly_written.extend(values) }
-  }
+  for _, edit values in @values { values.counted = 0 }
+  for command in @values.keys() { @update_possibly_written(command) }
+}
+
+fn Memory.take_column(edit self, heading: Str) -> Column {
+  @columns.swap_remove(heading) else Column.new(heading)
+}
+
+// A value may have been written in the column to fill if this run's command gave it, or another
+// that was used for that column. This adds any such values of one command that are still missing.
+fn Memory.update_possibly_written(edit self, command: List<Text>) {
+  if command != @command and not @was_used(command) { return }
+  edit values = @values.get(command) else return
+  @possibly_written.extend(values.all[values.counted..])
+  values.counted = values.all.size
 }
 
 // Whether that command is known to have been used for this column.
