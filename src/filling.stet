@@ -330,8 +330,9 @@ fn Run.follow_keys(self, edit current: Sheet) -> Ledger? {
 
 fn Run.remember_typing(edit self, rows: [Row]) {
   typed = matching.newly_typed(rows, @journal.memory)
-  gone = @journal.memory.gone_from(rows)
-  news = typed.map(cell => Entry.typed(cell)) + gone.map(cell => Entry.gone(cell))
+  no_longer_typed = @journal.memory.no_longer_typed(rows)
+  news =
+    typed.map(cell => Entry.typed(cell)) + no_longer_typed.map(cell => Entry.no_longer_typed(cell))
   if not news.is_empty() { @journal.save(news) }
 }
 

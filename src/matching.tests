@@ -90,15 +90,18 @@ test "what was typed in another column doesn't hide an outdated answer in this o
   expect status(row(["b"], "5"), known) == :outdated
 }
 
-test "a typed cell is only gone once no row of its own column has it" {
+test "a typed cell is only forgotten once no row of its own column has it" {
   cell = TypedCell { column: "cost", inputs: ["b"], value: "5.50" }
   var known = knowing([])
   known.learn(:typed(cell))
-  known.learn(:gone(TypedCell { ..cell, column: "days" }))
-  expect known.gone_from([row(["b"]), row(["b"], each("5.50", "5.5"))]).is_empty()
+  known.learn(:no_longer_typed(TypedCell { ..cell, column: "days" }))
+  expect known.no_longer_typed([row(["b"]), row(["b"], each("5.50", "5.5"))]).is_empty()
   expect known.was_typed(["b"], "5.50")
 
-  for gone in known.gone_from([row(["a"], "5.50")]) { known.learn(:gone(gone)) }
+  for unseen in known.no_longer_typed([row(["a"], "5.50")]) {
+    known.learn(:no_longer_typed(unseen))
+  }
+
   expect not known.was_typed(["b"], "5.50")
 }
 

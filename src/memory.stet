@@ -19,13 +19,15 @@ pub data Renaming { from: Text, to: Text }
 pub type Entry =
   | answer(Answer)
   | typed(TypedCell)
-  | gone(TypedCell)  // No row has it now, so it mustn't hide an old answer that looks the same.
+  // No row has it now, so it mustn't hide an old answer that looks the same.
+  | no_longer_typed(TypedCell)
   | used(Use)
   | renamed(Renaming)
 
 pub Entry is Json {
   is_saved = true
   tag = :member("type")
+  no_longer_typed as "gone"
 }
 
 // Whether the entry says that this command gave this value for these inputs.
@@ -95,7 +97,7 @@ pub fn Memory.learn(edit self, entry: Entry) {
     }
     :used(use) => @learn_use(use.command, use.column)
     :typed(cell) => @column_under(cell.column).typed.add((copy cell.inputs, as_resaved(cell.value)))
-    :gone(cell) => if edit @columns.get(cell.column) is some(column) {
+    :no_longer_typed(cell) => if edit @columns.get(cell.column) is some(column) {
       _ = column.typed.swap_remove((copy cell.inputs, as_resaved(cell.value)))
     }
     :renamed(renaming) => @learn_renaming(renaming)
@@ -169,16 +171,16 @@ pub fn Memory.was_typed(self, inputs: Inputs, cell: Str) -> Bool {
 }
 
 // The cells that are remembered as typed, but that none of these rows has.
-pub fn Memory.gone_from(self, rows: [Row]) -> List<TypedCell> {
+pub fn Memory.no_longer_typed(self, rows: [Row]) -> List<TypedCell> {
   column = @columns.get(@column) else return []
-  var gone = copy column.typed
+  var unseen = copy column.typed
   for row in rows {
     if row.cell != "" {
-      _ = gone.swap_remove((copy row.inputs, as_resaved(row.cell)))
+      _ = unseen.swap_remove((copy row.inputs, as_resaved(row.cell)))
     }
   }
 
-  gone.map(((inputs, value)) => TypedCell { column: @column, inputs, value })
+  unseen.map(((inputs, value)) => TypedCell { column: @column, inputs, value })
 }
 
 pub fn is_same_value(first: Str, second: Str) -> Bool {

@@ -5,11 +5,11 @@ import ./memory { Memory, Renaming }
 import ./sheet_file { SheetFile }
 
 // A remembered column whose heading is no longer in the header.
-type Gone =
+type GoneColumn =
   | heading(Text)
   | ledger(LedgerId)  // Earlier versions could save a column's keys and not its heading.
 
-Gone is Shown {
+GoneColumn is Shown {
   fn text(self) -> LogLine {
     match self {
       :heading(heading) => "the column {heading}"
@@ -23,7 +23,7 @@ pub fn follow(header: [Text], file: SheetFile, edit journal: Journal) {
   to = journal.memory.column
   if is_remembered(to, file, journal.memory) { return }
 
-  match gone_from(header, file, journal.memory) {
+  match gone_columns(header, file, journal.memory) {
     [] => {}
     [gone] => {
       // If it were said afterward, a crash could leave it unsaid for good.
@@ -45,11 +45,11 @@ fn is_remembered(heading: Str, file: SheetFile, memory: Memory) -> Bool {
   memory.remembers(heading) or file.read_ledger(memory.ledger_id(heading)) is not none
 }
 
-fn gone_from(header: [Text], file: SheetFile, memory: Memory) -> List<Gone> {
+fn gone_columns(header: [Text], file: SheetFile, memory: Memory) -> List<GoneColumn> {
   headings = memory.headings().sorted()
   named =
     headings.filter(heading => not header.has(heading) and is_remembered(heading, file, memory))
   known = Set.of((headings + header).map(heading => memory.ledger_id(heading)))
   ids = file.ledger_ids().filter(id => not known.has(id))
-  named.map(heading => Gone.heading(heading)) + ids.map(id => Gone.ledger(id))
+  named.map(heading => GoneColumn.heading(heading)) + ids.map(id => GoneColumn.ledger(id))
 }
