@@ -62,7 +62,7 @@ pub type Memory {
   pub readonly answers: Map<Inputs, Text> = Map(),  // only those of this command
   values: Map<List<Text>, Values> = Map(),          // by command
   columns: Map<Text, Column> = Map(),               // by heading
-  possibly_written: Set<Text> = Set(),              // See `update_possibly_written`.
+  possibly_written: Set<Text> = Set(),              // See `update_values`.
 }
 
 pub fn Memory.new(take command: List<Text>, take column: Text) -> Memory {
@@ -92,10 +92,13 @@ pub fn Memory.learn(edit self, entry: Entry) {
         @answers[answer.inputs] = answer.value
       }
 
-      @values.get_or_insert(answer.command, Values {}).all.push(as_resaved(answer.value))
-      @learn_use(answer.command, answer.column)
+      @column_under(answer.column).commands.add(answer.command)
+      @update_values(answer.command, new_value: as_resaved(answer.value))
     }
-    :used(use) => @learn_use(use.command, use.column)
+    :used(use) => {
+      @column_under(use.column).commands.add(use.command)
+      @update_values(use.command)
+    }
     :typed(cell) => @column_under(cell.column).typed.add((copy cell.inputs, as_resaved(cell.value)))
     :no_longer_typed(cell) => if edit @columns.get(cell.column) is some(column) {
       _ = column.typed.swap_remove((copy cell.inputs, as_resaved(cell.value)))
@@ -109,11 +112,6 @@ fn Memory.column_under(edit self, heading: Str) -> edit Column {
   @columns.get_or_insert_by(heading, () => Column.new(heading))
 }
 
-fn Memory.learn_use(edit self, command: List<Text>, heading: Str) {
-  @column_under(heading).commands.add(command)
-  @update_possibly_written(command)
-}
-
 // Nothing is remembered under the new heading, so the two trade places. That way no two columns
 // ever share a ledger, even if the old heading comes back.
 fn Memory.learn_renaming(edit self, renaming: Renaming) {
@@ -125,20 +123,23 @@ fn Memory.learn_renaming(edit self, renaming: Renaming) {
   // The column to fill may have other commands now, so its values are counted afresh.
   @possibly_written = Set()
   for _, edit values in @values { values.counted = 0 }
-  for command in @values.keys() { @update_possibly_written(command) }
+  for command in @values.keys() { @update_values(command) }
 }
 
 fn Memory.take_column(edit self, heading: Str) -> Column {
   @columns.swap_remove(heading) else Column.new(heading)
 }
 
-// A value may have been written in the column to fill if this run's command gave it, or another
-// that was used for that column. This adds any such values of one command that are still missing.
-fn Memory.update_possibly_written(edit self, command: List<Text>) {
-  if command != @command and not @was_used(command) { return }
-  edit values = @values.get(command) else return
-  @possibly_written.extend(values.all[values.counted..])
-  values.counted = values.all.size
+// Adds any new value to a command's, and brings `possibly_written` up to date with them. They may
+// be in the column to fill if it's this run's command, or another that was used for that column.
+fn Memory.update_values(edit self, command: List<Text>, take new_value: Text? = none) {
+  may_be_in_column = command == @command or @was_used(command)
+  edit values = @values.get_or_insert(command, Values {})
+  if take new_value is some(value) { values.all.push(value) }
+  if may_be_in_column {
+    for value in values.all[values.counted..] { @possibly_written.add(value) }
+    values.counted = values.all.size
+  }
 }
 
 // Whether that command is known to have been used for this column.
