@@ -367,7 +367,7 @@ test "a ledger changes if and only if its sheet does, whenever the power is cut"
 
   Disk.restart(each(0..5))
 
-  // Only the sheet shows that a rename was half done, so a save would hide that (README.md).
+  // Only the sheet shows that a rename was half done, so a save would hide that (NOTES.md).
   spare = file.spare(Versions { original: digest("old"), filled: digest("new") })
   is_half_renamed = not Fs.supports_swaps and io.is_same_file(system.any_path(spare), "s.csv")
   expect_ledger_to_match(
