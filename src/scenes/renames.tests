@@ -36,6 +36,7 @@ test "a typed price that equals its row's answer isn't ours under a new heading"
 
 test "a crash at any file operation after a rename loses nothing, whatever the heading is next"
     with scenarios {
+  set_time_limit(120s)
   with_rows("", () => {
     // Only the key tells of the first two rows, and only the saved answers of the other two.
     save_rows("a,1, b,2, ,3, ,4,/3")
