@@ -156,6 +156,7 @@ pub fn Sheet.parse(bytes: [u8], columns: Columns) -> Sheet {
     })
   }
 
+  prove are_rows_of(rows, bytes, columns)
   repeated_keys = drop_repeated_keys(edit rows)
   Sheet { text, header, target, rows, repeated_keys }
 }
@@ -171,6 +172,10 @@ fn key_in(cells: [Text], column: Size, header: [Text]) -> Str? {
 
 // Takes each key that several rows share from all of them, and returns those keys.
 fn drop_repeated_keys(edit rows: List<Row>) -> List<Text> {
+  claim rows.size == old rows.size and every at, row in rows {
+    row == (old rows)[at] or row == Row { ..(old rows)[at], key: none }
+  }
+
   repeated = find_repeated_keys(rows)
   var in_order = Set<Text>()
   for edit row in rows {
